@@ -1,0 +1,34 @@
+// A computer session, and the blurred descriptions that it can be published under.
+import ./calendar { Minute }
+import ./card { Card }
+
+pub type Age = Size
+
+// A branch's own name, and then the ever wider places that it's in.
+pub type Places = List<Text>
+
+// What could single a visitor out.
+pub data Traits { age: Age, start: Minute, places: Frozen<Places> }
+
+pub data Session { card: Card, traits: Traits }
+
+// The numbers from `from` up to, but not including, `before`. With no `before`, it has no end.
+pub data Band { from: Size, before: Size? }
+
+pub fn Band.includes(self, value: Size) -> Bool {
+  @from <= value and (if @before is some(end) { value < end } else { true })
+}
+
+// `steps` is how far up the three ladders it is, in all.
+pub data Description { ages: Band, starts: Band, place: Text, steps: Size }
+
+pub fn Description.includes(self, traits: Traits) -> Bool {
+  @starts.includes(traits.start) and @ages.includes(traits.age) and traits.places.has(@place)
+}
+
+test "a band includes its start, but not its end" {
+  teens = Band { from: 13, before: 18 }
+  expect teens.includes(each(13, 17))
+  expect not teens.includes(each(12, 18))
+  expect Band { from: 65, before: none }.includes(each(65, 120))
+}
