@@ -1,0 +1,113 @@
+// Reads the ladders from JSON, and checks that every step up one of them only widens.
+import json { Json }
+import ./calendar { minutes_per_day, minutes_per_hour }
+import ./ladders { AgeRung, Ladders, StartRung }
+import ./session { Places }
+
+data LadderFile { ages: List<AgeRung>, starts: List<Text>, branches: List<Places> }
+
+LadderFile is Json
+
+pub data InvalidLadders { message: Text }
+
+pub fn parse(bytes: [u8]) -> Ladders {
+  file = json.decode_strict<LadderFile>(bytes) catch e { fail InvalidLadders { message: "{e}" } }
+  Ladders {
+    ages: age_ladder(file.ages),
+    starts: start_ladder(file.starts),
+    branches: branch_ladders(file.branches),
+  }
+}
+
+fn age_ladder(rungs: [AgeRung]) -> List<AgeRung> {
+  if rungs.is_empty() {
+    fail InvalidLadders { message: "ages: there has to be a rung" }
+  }
+
+  for at, rung in rungs {
+    if rung.first() != 0 or not rung.is_sorted() or Set.of(rung).size != rung.size {
+      fail InvalidLadders { message: "ages: {rung} has to begin with 0 and rise" }
+    }
+
+    if at > 0 and not merges_bands(rung, rungs[at - 1]) {
+      fail InvalidLadders { message: "ages: {rung} has to merge bands of the rung before it" }
+    }
+  }
+
+  copy rungs
+}
+
+fn merges_bands(wider: AgeRung, narrower: AgeRung) -> Bool {
+  wider.size < narrower.size and wider.all(age => narrower.has(age))
+}
+
+fn start_ladder(rungs: [Text]) -> List<StartRung> {
+  if rungs.is_empty() {
+    fail InvalidLadders { message: "starts: there has to be a rung" }
+  }
+
+  var widths = List<StartRung>()
+  for rung in rungs {
+    width = parse_width(rung) else fail InvalidLadders {
+      message: "starts: \"{rung}\" isn't a width like 30m, 3h, 1d or 2w",
+    }
+
+    if widths.last() is some(narrower) and (width <= narrower or width % narrower != 0) {
+      fail InvalidLadders { message: "starts: {rung} has to be a multiple of the rung before it" }
+    }
+
+    widths.push(width)
+  }
+
+  widths
+}
+
+fn parse_width(text: Str) -> StartRung? {
+  unit = match try text.bytes.last() {
+    'm' => 1
+    'h' => minutes_per_hour
+    'd' => minutes_per_day
+    'w' => 7 * minutes_per_day
+    else => return none
+  }
+
+  count = try Size.of(try text.bytes[..text.size - 1].parse_digits(10))
+  StartRung.of(try count.checked_mul(unit))
+}
+
+// The places have to form a tree, so that a published name means just one thing.
+fn branch_ladders(ladders: [Places]) -> Map<Text, Frozen<Places>> {
+  if ladders.is_empty() {
+    fail InvalidLadders { message: "branches: there has to be a branch" }
+  }
+
+  var branches = Map<Text, Frozen<Places>>()
+  for places in ladders {
+    if places.is_empty() or places.any(place => place.is_blank()) {
+      fail InvalidLadders { message: "branches: a name is missing" }
+    }
+
+    if branches.has(places[0]) {
+      fail InvalidLadders { message: "branches: \"{places[0]}\" is listed twice" }
+    }
+
+    branches[places[0]] = Frozen.of(places)
+  }
+
+  var parents = Map<Text, Text?>()
+  for places in ladders {
+    for at in 1..places.size {
+      place = places[at]
+      if branches.has(place) {
+        fail InvalidLadders { message: "branches: \"{place}\" is both a branch and a wider place" }
+      }
+
+      parent: Text? = places.get(at + 1)
+      if parents.get_or_insert(place, parent) != parent {
+        fail InvalidLadders { message: "branches: \"{place}\" has to widen the same way each time" }
+      }
+    }
+  }
+
+  branches
+}
