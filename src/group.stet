@@ -1,0 +1,53 @@
+// Look-alike groups, which are all that can be published.
+import ./card { Card }
+import ./session { Description, Session }
+
+// A group of one would hide nobody.
+pub type People = Size where it >= 2, "has to be at least 2"
+
+// Counts each card once, however many of the sessions it has.
+pub spec fn people_in(sessions: [Session]) -> Int {
+  last = sessions.last() else return 0
+  earlier = sessions[..sessions.size - 1]
+  people_in(earlier) + Int(not earlier.any(session => session.card == last.card))
+}
+
+pub spec fn sharing(sessions: [Session], description: Description) -> [Session] {
+  sessions.filter(session => description.includes(session.traits))
+}
+
+pub type Group {
+  pub readonly description: Description,
+  pub readonly sessions: List<Session>,
+  pub readonly min_people: People,
+}
+  claim people_in(@sessions) >= @min_people
+  claim every session in @sessions { @description.includes(session.traits) }
+
+fn count_people(sessions: [Session], description: Description) -> Int {
+  claim result == people_in(sharing(sessions, description))
+
+  var cards = Set<Card>()
+  for at, session in sessions {
+    invariant cards.size == people_in(sharing(sessions[..at], description))
+    invariant every card: Card {
+      cards.has(card) == sharing(sessions[..at], description).any(seen => seen.card == card)
+    }
+
+    if description.includes(session.traits) { cards.add(session.card) }
+  }
+
+  cards.size
+}
+
+// Moves the sessions that share the description into a group, if they're of enough people.
+pub fn Group.take_from(
+  edit sessions: List<Session>,
+  description: Description,
+  min_people: People,
+) -> Group? {
+  if count_people(sessions, description) < min_people { return none }
+  members = sessions.filter(session => description.includes(session.traits))
+  sessions.retain(session => not description.includes(session.traits))
+  Group { description, sessions: members, min_people }
+}

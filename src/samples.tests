@@ -1,0 +1,15 @@
+// Sessions and ladders for the tests of other modules.
+import ./card { Card }
+import ./ladders { Ladders }
+import ./session { Session, Traits }
+
+pub fn sample_ladders() -> Ladders {
+  Ladders { ages: [[0, 18, 65], [0, 18]], starts: [30, 60], branches: Map() }
+}
+
+pub fn visit(card: Str, age: Size = 30, start: Size = 0, branch: Str = "Central") -> Session {
+  Session {
+    card: Card.parse(card) else panic("that's a card"),
+    traits: Traits { age, start, places: Frozen.of([branch, "City"]) },
+  }
+}
