@@ -1,0 +1,78 @@
+// The window of sessions that are waiting for company.
+import ./group { Group, People, people_in, sharing }
+import ./ladders { Ladders }
+import ./session { Description, Session }
+
+pub type Capacity = Size where it > 0
+
+pub type Window {
+  ladders: Ladders,
+  min_people: People,
+  capacity: Capacity,
+  held: List<Session> = [],  // The oldest is first.
+  pub readonly read: Size = 0,
+  pub readonly released: Size = 0,
+  pub readonly withheld: Size = 0,
+}
+  claim @read == @released + @withheld + @held.size
+  claim @held.size <= @capacity
+
+pub fn Window.new(take ladders: Ladders, min_people: People, capacity: Capacity) -> Window {
+  Window { ladders, min_people, capacity }
+}
+
+pub fn Window.is_empty(self) -> Bool { @held.is_empty() }
+
+// Adds a session. If the window is full, the oldest is settled first, which may release a group.
+pub fn Window.add(edit self, take session: Session) -> Group? {
+  claim @read == old @read + 1
+  claim @held.last() == old session
+
+  group = if @held.size == @capacity { @settle_oldest() } else { none }
+  @held.push(session)
+  @read += 1
+  group
+}
+
+// Counts a record that couldn't be read as a session.
+pub fn Window.withhold_unreadable(edit self) {
+  @read += 1
+  @withheld += 1
+}
+
+// Releases the oldest session in the least blurred group that it can join, or else withholds it.
+pub fn Window.settle_oldest(edit self) -> Group? {
+  require not @held.is_empty()
+  spec oldest = (old @held)[0]
+  spec choices = (old @ladders).descriptions(oldest.traits)
+
+  // A session leaves only by going out in the group, or by being the oldest and withheld.
+  claim if result is some(group) {
+    group.min_people == old @min_people
+      and group.sessions.has(oldest)
+      and is_permutation(group.sessions + @held, old @held)
+      and @released == old @released + group.sessions.size
+      and @withheld == old @withheld
+  } else {
+    @held == (old @held)[1..] and @released == old @released and @withheld == old @withheld + 1
+  }
+
+  // If any description has enough company, the oldest is released, and is blurred no more than
+  // that.
+  claim every choice in choices {
+    if people_in(sharing(old @held, choice)) >= old @min_people {
+      result is some(group) and group.description.steps <= choice.steps
+    }
+  }
+
+  for description in @ladders.descriptions(@held[0].traits) {
+    if Group.take_from(edit @held, description, @min_people) is some(group) {
+      @released += group.sessions.size
+      return group
+    }
+  }
+
+  @held.remove(0)
+  @withheld += 1
+  none
+}
