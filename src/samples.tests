@@ -4,7 +4,9 @@ import ./ladders { Ladders }
 import ./session { Session, Traits }
 
 pub fn sample_ladders() -> Ladders {
-  Ladders { ages: [[0, 18, 65], [0, 18]], starts: [30, 60], branches: Map() }
+  var ladders = Ladders { ages: [[0, 18, 65], [0, 18]], starts: [30, 60], branches: Map() }
+  for branch in ["Central", "Harbor"] { ladders.branches[branch] = Frozen.of([branch, "City"]) }
+  ladders
 }
 
 pub fn visit(card: Str, age: Size = 30, start: Size = 0, branch: Str = "Central") -> Session {

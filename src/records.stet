@@ -1,0 +1,70 @@
+// Reads sessions from lines of CSV. No failure here holds any of the input, so that a message can't
+// show a card number, even one that's in the wrong column.
+import csv
+import ./calendar
+import ./card { Card }
+import ./ladders { Ladders }
+import ./session { Age, Session, Traits }
+
+pub type BadHeader = absent | not_csv | missing_column(Text) | repeated_column(Text)
+
+pub fn BadHeader.message(self) -> Text {
+  match self {
+    :absent => "the input has no header"
+    :not_csv => "the header isn't a line of UTF-8 CSV"
+    :missing_column(name) => "the header has no column named {name}"
+    :repeated_column(name) => "the header has more than one column named {name}"
+  }
+}
+
+pub table BadRecord | message: Str {
+  not_csv           | "it isn't a line of UTF-8 CSV"
+  wrong_cell_count  | "it doesn't have as many cells as the header"
+  no_card           | "it has no card number"
+  bad_age           | "the age isn't a whole number of years"
+  bad_start         | "the start isn't a local time like 2027-01-07T09:05"
+  unknown_branch    | "the branch isn't on the ladders"
+}
+
+// Where each column is in a record.
+pub type Columns { count: Size, card: Size, age: Size, start: Size, branch: Size }
+
+pub fn Columns.from_header(line: [u8]) -> Columns {
+  names = split_cells(line) else fail BadHeader.not_csv
+  Columns {
+    count: names.size,
+    card: find_column(names, "card"),
+    age: find_column(names, "age"),
+    start: find_column(names, "start"),
+    branch: find_column(names, "branch"),
+  }
+}
+
+pub fn Columns.parse(self, line: [u8], ladders: Ladders) -> Session {
+  cells = split_cells(line) else fail BadRecord.not_csv
+  if cells.size != @count { fail BadRecord.wrong_cell_count }
+
+  card = Card.parse(cells[@card]) else fail BadRecord.no_card
+  age = parse_age(cells[@age].trim()) else fail BadRecord.bad_age
+  start = calendar.parse(cells[@start].trim()) else fail BadRecord.bad_start
+  places = ladders.branches.get(cells[@branch].trim()) else fail BadRecord.unknown_branch
+  Session { card, traits: Traits { age, start, places } }
+}
+
+// A record is one line. If a cell could span lines, a stray quote would swallow the records after
+// it, card numbers and all.
+fn split_cells(line: [u8]) -> List<Text>? {
+  var rows = csv.rows(try line.utf8(), ',') catch _ { return none }
+  rows.pop()
+}
+
+fn column_key(name: Str) -> Text { name.trim().lower_ascii() }
+
+fn find_column(names: [Text], wanted: Str) -> Size {
+  keys = names.map(name => column_key(name))
+  key = column_key(wanted)
+  if keys.count(each => each == key) > 1 { fail BadHeader.repeated_column(wanted) }
+  keys.find(key) else fail BadHeader.missing_column(wanted)
+}
+
+fn parse_age(text: Str) -> Age? { Age.of(try text.parse_digits(10)) }

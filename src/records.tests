@@ -1,0 +1,37 @@
+import ./samples { sample_ladders, visit }
+
+fn parsed(line: [u8], header: Str = "card,age,start,branch") -> Session {
+  Columns.from_header(header).parse(line, sample_ladders())
+}
+
+expect parsed("a1,30,0001-01-01T01:05,Harbor") == visit("a1", 30, 65, "Harbor")
+
+test "columns are found by name, and cells may be quoted or padded" {
+  expect parsed(`"Harbor","x, y", 0001-01-01 01:05:59 , 30 ,A-1`, "Branch,note, START ,age,card")
+    == visit("a1", 30, 65, "Harbor")
+}
+
+test "a header needs each column once" {
+  expect Columns.from_header("card,age,start") fails :missing_column("branch")
+  expect Columns.from_header("card,age,start,branch,Card") fails :repeated_column("card")
+  expect Columns.from_header(`card,"age`) fails :not_csv
+}
+
+test "a record that can't be read says why" {
+  expect parsed(`a1,30,2027-01-07T09:05,"Central`) fails BadRecord.not_csv
+  expect parsed(concat(["a", [0xff], ",30,2027-01-07T09:05,Central"])) fails BadRecord.not_csv
+  expect parsed(each("a1,30", "a1,30,2027-01-07T09:05,Central,")) fails :wrong_cell_count
+  expect parsed(",30,2027-01-07T09:05,Central") fails :no_card
+  expect parsed("a1,30,09:05,Central") fails :bad_start
+  expect parsed("a1,30,2027-01-07T09:05,{each("", "City", "central")}") fails :unknown_branch
+
+  age = each("", "-1", "3.5", "9223372036854775807", "99999999999999999999")
+  expect parsed("a1,{age},2027-01-07T09:05,Central") fails :bad_age
+}
+
+test "a damaged record is read or refused, and never panics" (position: u16, new_byte: u8?) {
+  var line = copy `"a-1",30,2027-01-07T09:05:00,Central`.bytes
+  index = Int(position) % line.size
+  if new_byte is some(byte) { line[index] = byte } else { line.truncate(index) }
+  _ = parsed(line) catch BadRecord(_) { return }
+}
