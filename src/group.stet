@@ -3,7 +3,7 @@ import ./card { Card }
 import ./session { Description, Session }
 
 // A group of one would hide nobody.
-pub type People = Size where it >= 2, "has to be at least 2"
+pub type People = Int where it >= 2
 
 // Counts each card once, however many of the sessions it has.
 pub spec fn people_in(sessions: [Session]) -> Int {

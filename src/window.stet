@@ -3,7 +3,7 @@ import ./group { Group, People, people_in, sharing }
 import ./ladders { Ladders }
 import ./session { Description, Session }
 
-pub type Capacity = Size where it > 0
+pub type Capacity = Int where it >= 2
 
 pub type Window {
   ladders: Ladders,
