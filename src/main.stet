@@ -1,4 +1,4 @@
-// blur-sessions --ladders FILE --people N [--window N] [SESSIONS]
+// blur-sessions --ladders FILE --people N [--window N] [--keep COLUMN]... [SESSIONS]
 //
 // Prints the release on standard output, and the counts and any problems on standard error.
 import cli
@@ -16,13 +16,17 @@ data Options {
   ladders: cli.File,          // JSON that says how ages, start times and branches widen
   people: People,             // the fewest different people in a released group
   window: Capacity = 1000,    // the most records to hold while looking for company
-} where people <= window, "--window is too small to hold --people"
+  keep: List<Text>,           // another column to publish, which isn't blurred
+}
+  where people <= window, "--window is too small to hold --people",
+    not release.repeats_a_column(keep), "--keep would publish two columns with one name"
 
 Options is cli.Cli {
   sessions as "SESSIONS",
   ladders as "-l --ladders FILE",
   people as "-k --people N",
-  window as "-w --window N"
+  window as "-w --window N",
+  keep as "--keep COLUMN"
 }
 
 fn warn(message: Str) { Log.line("blur-sessions: {system.unquoted_line(message)}") }
@@ -31,8 +35,9 @@ fn warn(message: Str) { Log.line("blur-sessions: {system.unquoted_line(message)}
 fn blur(options: Options, write: fn([u8]) fails io.Error) -> Bool {
   ladders = ladder_file.parse(io.read(options.ladders.path()))
   var input = io.reader_or_stdin(options.sessions?.path())
-  columns = Columns.from_header(input.read_line() else fail BadHeader.absent)
-  write(release.header())
+  header = input.read_line() else fail BadHeader.absent
+  columns = Columns.from_header(header, options.keep)
+  write(release.header(options.keep))
 
   var window = Window.new(ladders, options.people, options.window)
   var line_number = 1, is_all_readable = true

@@ -93,3 +93,41 @@ test "a run whose output is lost doesn't report it as released" with scenarios {
     expect not process.stderr().contains("released")
   })
 }
+
+test "kept columns are published, sorted within the group, and can't run as formulas"
+    with scenarios {
+  with_tool(() => {
+    input = """
+      use,card,name,age,start,branch,minutes
+      web,1,Ada,30,2027-01-04T09:00,Central,60
+      "mail, print",2,Ben,30,2027-01-04T09:01,Central,30
+      =1+1,3,Cleo,30,2027-01-04T09:02,Central,30
+      """
+    expect run_with(input, "-k 3 --keep minutes --keep use").stdout.lines() == [
+      "{output_header.trim()},minutes,use",
+      `"25","34","2027-01-04T09:00","2027-01-04T09:30","Central","30","'=1+1"`,
+      "{pair_row.trim()},30,\"mail, print\"",
+      "{pair_row.trim()},60,web",
+    ]
+  })
+}
+
+test "the card and the blurred columns can't be kept" with scenarios {
+  with_tool(() => {
+    for name in ["card", "CARD", "age", "start", "branch"] {
+      expect run_with(input_header + pair, "-k 2 --keep {name}")
+        == refusal("the column {name} can't be kept, since it could identify a visitor")
+    }
+  })
+}
+
+test "a kept column has to exist, and have a name of its own" with scenarios {
+  with_tool(() => {
+    expect run_with(input_header, "-k 2 --keep use")
+      == refusal("the header has no column named use")
+    for options in ["--keep place", "--keep use --keep Use"] {
+      expect run_with(input_header, "-k 2 {options}")
+        == refusal("--keep would publish two columns with one name (see --help)")
+    }
+  })
+}

@@ -6,7 +6,12 @@ import ./card { Card }
 import ./ladders { Ladders }
 import ./session { Age, Session, Traits }
 
-pub type BadHeader = absent | not_csv | missing_column(Text) | repeated_column(Text)
+pub type BadHeader =
+  | absent
+  | not_csv
+  | missing_column(Text)
+  | repeated_column(Text)
+  | private_column(Text)
 
 pub fn BadHeader.message(self) -> Text {
   match self {
@@ -14,6 +19,7 @@ pub fn BadHeader.message(self) -> Text {
     :not_csv => "the header isn't a line of UTF-8 CSV"
     :missing_column(name) => "the header has no column named {name}"
     :repeated_column(name) => "the header has more than one column named {name}"
+    :private_column(name) => "the column {name} can't be kept, since it could identify a visitor"
   }
 }
 
@@ -27,17 +33,27 @@ pub table BadRecord | message: Str {
 }
 
 // Where each column is in a record.
-pub type Columns { count: Size, card: Size, age: Size, start: Size, branch: Size }
-
-pub fn Columns.from_header(line: [u8]) -> Columns {
-  names = split_cells(line) else fail BadHeader.not_csv
-  Columns {
-    count: names.size,
-    card: find_column(names, "card"),
-    age: find_column(names, "age"),
-    start: find_column(names, "start"),
-    branch: find_column(names, "branch"),
+pub type Columns { count: Size, card: Size, age: Size, start: Size, branch: Size, kept: List<Size> }
+  // Neither the card nor anything that has to be blurred is published as it is.
+  claim every at in @kept {
+    at != @card and at != @age and at != @start and at != @branch
   }
+
+pub fn Columns.from_header(line: [u8], keep: [Text] = []) -> Columns {
+  names = split_cells(line) else fail BadHeader.not_csv
+  card = find_column(names, "card")
+  age = find_column(names, "age")
+  start = find_column(names, "start")
+  branch = find_column(names, "branch")
+
+  var kept = List<Size>()
+  for name in keep {
+    at = find_column(names, name)
+    if [card, age, start, branch].has(at) { fail BadHeader.private_column(name) }
+    kept.push(at)
+  }
+
+  Columns { count: names.size, card, age, start, branch, kept }
 }
 
 pub fn Columns.parse(self, line: [u8], ladders: Ladders) -> Session {
@@ -48,7 +64,7 @@ pub fn Columns.parse(self, line: [u8], ladders: Ladders) -> Session {
   age = parse_age(cells[@age].trim()) else fail BadRecord.bad_age
   start = calendar.parse(cells[@start].trim()) else fail BadRecord.bad_start
   places = ladders.branches.get(cells[@branch].trim()) else fail BadRecord.unknown_branch
-  Session { card, traits: Traits { age, start, places } }
+  Session { card, traits: Traits { age, start, places }, kept: @kept.map(at => cells[at]) }
 }
 
 // A record is one line. If a cell could span lines, a stray quote would swallow the records after
@@ -58,7 +74,7 @@ fn split_cells(line: [u8]) -> List<Text>? {
   rows.pop()
 }
 
-fn column_key(name: Str) -> Text { name.trim().lower_ascii() }
+pub fn column_key(name: Str) -> Text { name.trim().lower_ascii() }
 
 fn find_column(names: [Text], wanted: Str) -> Size {
   keys = names.map(name => column_key(name))

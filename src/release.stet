@@ -2,15 +2,26 @@
 import csv
 import ./calendar
 import ./group { Group }
+import ./records { column_key }
 import ./session { Description }
 
-pub const columns: List<Text> = ["age_from", "age_to", "start_from", "start_before", "place"]
+const description_columns: List<Text> = [
+  "age_from", "age_to", "start_from", "start_before", "place",
+]
 
-pub fn header() -> Text { as_csv([columns]) }
+// Returns whether keeping these columns would give the release two with the same name.
+pub fn repeats_a_column(keep: [Text]) -> Bool {
+  names = (description_columns + keep).map(name => column_key(name))
+  Set.of(names).size < names.size
+}
 
-// Returns a row for each of the group's sessions.
+pub fn header(keep: [Text]) -> Text { as_csv([description_columns + keep]) }
+
+// Returns a row for each of the group's sessions. They're sorted, because the order in which they
+// arrived would tell more about their start times than the band does.
 pub fn rows(group: Group) -> Text {
-  as_csv(List.filled(group.sessions.size, description_cells(group.description)))
+  shared_cells = description_cells(group.description)
+  as_csv(group.sessions.map(session => shared_cells + session.kept).sorted())
 }
 
 fn description_cells(description: Description) -> List<Text> {

@@ -10,7 +10,8 @@ pub type Places = List<Text>
 // What could single a visitor out.
 pub data Traits { age: Age, start: Minute, places: Frozen<Places> }
 
-pub data Session { card: Card, traits: Traits }
+// `kept` has the cells that are published as they are.
+pub data Session { card: Card, traits: Traits, kept: List<Text> = [] }
 
 // The numbers from `from` up to, but not including, `before`. With no `before`, it has no end.
 pub data Band { from: Size, before: Size? }
