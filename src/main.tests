@@ -1,5 +1,6 @@
 // These tests run the real main on a simulated machine.
 import server/scenarios { CommandResult, run_command, start_command, write_file }
+import ./model
 
 const example_ladders: [u8] = embed "../example/ladders.json"
 const example_sessions: [u8] = embed "../example/sessions.csv"
@@ -129,5 +130,26 @@ test "a kept column has to exist, and have a name of its own" with scenarios {
       expect run_with(input_header, "-k 2 {options}")
         == refusal("--keep would publish two columns with one name (see --help)")
     }
+  })
+}
+
+type FewPeople = Int where 2 <= it <= 4
+type SpareRoom = Int where 0 <= it <= 12
+
+test "the release and the counts match a plain model's" (
+  visits: List<model.Visit>,
+  people: FewPeople,
+  spare_room: SpareRoom,
+) with scenarios {
+  window = people + spare_room
+  expected = model.outcome(visits, people, window)
+  withheld = expected.withheld + expected.unreadable
+  with_tool(() => {
+    write_file("ladders.json", model.ladders)
+    found = run_with(model.input(visits), "-k {people} -w {window} --keep number")
+    expect found.stdout.lines()[1..].join("\n") == expected.rows.join("\n")
+    expect found.stderr.lines().last()
+      == "blur-sessions: read {visits.size}, released {expected.rows.size}, withheld {withheld}"
+    expect found.exit_code == if expected.unreadable > 0 { 1 } else { 0 }
   })
 }
