@@ -1,0 +1,72 @@
+#!/usr/bin/env python3
+"""Runs a large library's year through the built program, and audits the release against the input."""
+import collections
+import csv
+import datetime
+import json
+import os
+import random
+import subprocess
+import sys
+
+DAYS, SESSIONS_A_DAY, PEOPLE = 365, 800, 5
+LADDERS = {
+    "ages": [[0, 13, 18, 25, 35, 45, 55, 65], [0, 18, 35, 55], [0, 18]],
+    "starts": ["30m", "1h", "3h", "1d"],
+    "branches": [[f"Branch {n}", f"District {n // 4}", "City"] for n in range(12)],
+}
+
+
+def make_sessions():
+    rng = random.Random(1)
+    visitors = [(f"C{n}X", rng.randrange(6, 95), rng.choice(LADDERS["branches"])) for n in range(20000)]
+    # A few regulars have many sessions a day.
+    visitors += visitors[:20] * 200
+    sessions = []
+    for day in range(DAYS):
+        opening = datetime.datetime(2027, 1, 1, 9) + datetime.timedelta(days=day)
+        for second in sorted(rng.randrange(11 * 3600) for _ in range(SESSIONS_A_DAY)):
+            start = opening + datetime.timedelta(seconds=second)
+            sessions.append((*rng.choice(visitors), start.isoformat()))
+    return sessions
+
+
+def write_inputs(sessions):
+    with open("ladders.json", "w") as file:
+        json.dump(LADDERS, file)
+    with open("sessions.csv", "w") as file:
+        file.write("card,age,start,branch,number\n")
+        for number, (card, age, places, start) in enumerate(sessions):
+            file.write(f"{card},{age},{start},{places[0]},{number}\n")
+
+
+def audit(sessions, release, summary):
+    header, *rows = csv.reader(release.splitlines())
+    assert header == ["age_from", "age_to", "start_from", "start_before", "place", "number"]
+
+    cards = collections.defaultdict(set)
+    for row in rows:
+        age_from, age_to, start_from, start_before, place, number = row
+        card, age, places, start = sessions[int(number)]
+        assert int(age_from) <= age and (age_to == "" or age <= int(age_to)), row
+        assert start_from + ":00" <= start < start_before + ":00", row
+        assert place in places, row
+        cards[tuple(row[:5])].add(card)
+
+    assert min(map(len, cards.values())) >= PEOPLE
+    assert len({row[5] for row in rows}) == len(rows), "a session was released twice"
+    withheld = len(sessions) - len(rows)
+    assert summary == f"blur-sessions: read {len(sessions)}, released {len(rows)}, withheld {withheld}\n"
+    assert withheld < len(sessions) / 100, "nearly everyone here has company"
+
+
+def main():
+    sessions = make_sessions()
+    write_inputs(sessions)
+    command = [os.environ["PROGRAM"], "-l", "ladders.json", "-k", str(PEOPLE), "--keep", "number"]
+    run = subprocess.run(command + ["sessions.csv"], capture_output=True, text=True, check=True)
+    sys.stderr.write(run.stderr)
+    audit(sessions, run.stdout, run.stderr)
+
+
+main()
