@@ -16,8 +16,13 @@ pub type Window {
 }
   claim @read == @released + @withheld + @held.size
   claim @held.size <= @capacity
+  claim every method {
+    @min_people == old @min_people and @capacity == old @capacity
+  }
 
 pub fn Window.new(take ladders: Ladders, min_people: People, capacity: Capacity) -> Window {
+  claim result.min_people == min_people and result.capacity == capacity and result.read == 0
+
   Window { ladders, min_people, capacity }
 }
 
@@ -26,7 +31,16 @@ pub fn Window.is_empty(self) -> Bool { @held.is_empty() }
 // Adds a session. If the window is full, the oldest is settled first, which may release a group.
 pub fn Window.add(edit self, take session: Session) -> Group? {
   claim @read == old @read + 1
-  claim @held.last() == old session
+
+  // No session is settled while there's still room to wait for company.
+  claim if (old @held).size < @capacity { result is none and @held == old @held + [old session] }
+  claim if result is some(group) {
+    group.min_people == @min_people
+      and is_permutation(group.sessions + @held, old @held + [old session])
+      and @released == old @released + group.sessions.size
+  } else {
+    @released == old @released
+  }
 
   group = if @held.size == @capacity { @settle_oldest() } else { none }
   @held.push(session)
@@ -65,7 +79,11 @@ pub fn Window.settle_oldest(edit self) -> Group? {
     }
   }
 
-  for description in @ladders.descriptions(@held[0].traits) {
+  descriptions = @ladders.descriptions(@held[0].traits)
+  for at, description in descriptions {
+    invariant identical(self, old self)
+    invariant every tried in descriptions[..at] { people_in(sharing(@held, tried)) < @min_people }
+
     if Group.take_from(edit @held, description, @min_people) is some(group) {
       @released += group.sessions.size
       return group
