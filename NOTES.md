@@ -24,3 +24,22 @@
 6. No more records are held than the window allows.
 
 ## Other rules
+- Two cards are one person if they differ only in case, leading zeros, or characters other than ASCII
+  letters and digits. A record with no such letter or digit in its card, such as a guest's, is
+  unreadable.
+- An unreadable record is reported by its line number and reason, counts as read and withheld, and
+  takes no room in the window. A blank line isn't a record.
+- A quoted cell can't span lines. Each line is read as a record of its own.
+- Column names ignore ASCII case, and branch names don't. Spaces around a column name, an age, a start
+  or a branch are ignored.
+- "Oldest" means first in the input. Records that are out of time order are accepted.
+- Time bands are counted from a Monday at midnight, on the wall clock, with no clock changes. A width
+  that doesn't divide a day or a week begins at different times on different days.
+- The places have to form a tree: a wider place can't have a branch's name, and always widens the same
+  way. Branches may have ladders of different lengths.
+- `--window` can't be less than `--people`, and `--keep` can't give the release two columns with one
+  name.
+- The rows of a group are sorted by their kept cells. Groups have no numbers, which would preserve
+  their order, and two groups may have the same description.
+- A cell that a spreadsheet would run as a formula gets a `'` in front of it.
+- After exit code 2 no counts are printed, and any output is incomplete.

@@ -58,6 +58,7 @@ fn blur(options: Options, write: fn([u8]) fails io.Error) -> Bool {
     if window.settle_oldest() is some(group) { write(release.rows(group)) }
   }
 
+  // The window is empty, so the counts that are reported add up.
   prove window.read == window.released + window.withheld
   warn("read {window.read}, released {window.released}, withheld {window.withheld}")
   is_all_readable
