@@ -74,5 +74,7 @@ The compiler refuses code that prints a card once it has been parsed, and the pr
 standard input and the two files that you name.
 
 Only tested: reading the CSV, times and ladders, matching different spellings of a card, breaking
-ties, writing the rows, and keeping the input's cells out of messages. The whole command is compared
-with a plain model on generated records, and test/year.py audits the release of a year's sessions.
+ties, writing each group's rows, and keeping the input's cells out of messages. The proofs take the
+meaning of "include" from the two short `includes` methods in src/session.stet, which are tested too.
+The whole command is compared with a plain model on generated records, and test/year.py audits the
+release of a year's sessions.
