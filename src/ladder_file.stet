@@ -2,9 +2,9 @@
 import json { Json }
 import ./calendar { minutes_per_day, minutes_per_hour }
 import ./ladders { AgeRung, Ladders, StartRung }
-import ./session { Places }
+import ./session { Age, Places }
 
-data LadderFile { ages: List<AgeRung>, starts: List<Text>, branches: List<Places> }
+data LadderFile { ages: List<List<Age>>, starts: List<Text>, branches: List<Places> }
 
 LadderFile is Json
 
@@ -19,22 +19,24 @@ pub fn parse(bytes: [u8]) -> Ladders {
   }
 }
 
-fn age_ladder(rungs: [AgeRung]) -> List<AgeRung> {
+fn age_ladder(rungs: [List<Age>]) -> List<AgeRung> {
   if rungs.is_empty() {
     fail InvalidLadders { message: "ages: there has to be a rung" }
   }
 
-  for at, rung in rungs {
-    if rung.first() != 0 or not rung.is_sorted() or Set.of(rung).size != rung.size {
-      fail InvalidLadders { message: "ages: {rung} has to begin with 0 and rise" }
-    }
+  var ladder = List<AgeRung>()
+  for ages in rungs {
+    rung = AgeRung.of(ages)
+      else fail InvalidLadders { message: "ages: {ages} has to begin with 0 and rise" }
 
-    if at > 0 and not merges_bands(rung, rungs[at - 1]) {
+    if ladder.last() is some(narrower) and not merges_bands(rung, narrower) {
       fail InvalidLadders { message: "ages: {rung} has to merge bands of the rung before it" }
     }
+
+    ladder.push(rung)
   }
 
-  copy rungs
+  ladder
 }
 
 fn merges_bands(wider: AgeRung, narrower: AgeRung) -> Bool {

@@ -2,8 +2,9 @@
 import ./calendar { Minute }
 import ./session { Age, Band, Description, Places, Traits }
 
-// The ages at which one rung's bands begin, in rising order.
+// The ages at which one rung's bands begin. Every age is in just one of them.
 pub type AgeRung = List<Age>
+  where it.first() == 0 and every at in 1..it.size { it[at - 1] < it[at] }
 
 // The width of one rung's time bands, in minutes.
 pub type StartRung = Size where it > 0
@@ -15,24 +16,32 @@ pub data Ladders {
   branches: Map<Text, Frozen<Places>>,
 }
 
-fn age_band(rung: AgeRung, age: Age) -> Band {
-  claim result.includes(age)
+// A rung's age band runs from one of its ages to the very next.
+spec fn is_age_band(band: Band, rung: AgeRung) -> Bool {
+  any at, first in rung { band.from == first and band.before == rung.get(at + 1) }
+}
 
-  // The band is one of the rung's own, so its edges say nothing about the age inside it.
-  claim result.from == 0 or rung.has(result.from)
-  claim if result.before is some(end) { rung.has(end) }
+spec fn is_start_band(band: Band, width: StartRung) -> Bool {
+  band.from % width == 0 and band.before == band.from + width
+}
+
+fn age_band(rung: AgeRung, age: Age) -> Band {
+  // It's the rung's one band with this age in it, so it's neither wider nor more telling.
+  claim every band: Band {
+    (band == result) == (is_age_band(band, rung) and band.includes(age))
+  }
 
   Band {
-    from: rung.last_where(first => first <= age) else 0,
+    from: rung.last_where(first => first <= age) else panic("a rung begins with 0"),
     before: rung.first_where(first => first > age),
   }
 }
 
 fn start_band(width: StartRung, start: Minute) -> Band {
-  claim result.includes(start)
-
-  // The band is one of the rung's own, so its edges say nothing about the start inside it.
-  claim result.from % width == 0 and result.before == result.from + width
+  // It's the rung's one band with this start in it, so it's neither wider nor more telling.
+  claim every band: Band {
+    (band == result) == (is_start_band(band, width) and band.includes(start))
+  }
 
   from = start - start % width
   Band { from, before: from + width }
