@@ -47,26 +47,32 @@ fn start_band(width: StartRung, start: Minute) -> Band {
   Band { from, before: from + width }
 }
 
+// Returns whether the description is true of a session, and is made of one rung from each of its
+// ladders. This is what the claims mean by a session's own descriptions.
+pub spec fn Ladders.offers(self, traits: Traits, description: Description) -> Bool {
+  description.includes(traits) and any place_steps, place in traits.places {
+    any start_steps, width in @starts {
+      any age_steps, rung in @ages {
+        description.place == place
+          and is_start_band(description.starts, width)
+          and is_age_band(description.ages, rung)
+          and description.steps == place_steps + start_steps + age_steps
+      }
+    }
+  }
+}
+
 // Returns each way to describe a session, with the least blurred first. Among those with as many
 // steps, a narrower place comes first, and then a narrower time.
 pub fn Ladders.descriptions(self, traits: Traits) -> List<Description> {
-  claim every description in result { description.includes(traits) }
-  claim every i in 0..result.size {
-    every j in i..result.size { result[i].steps <= result[j].steps }
+  // No combination of rungs is made up, and none is left out.
+  claim every description in result { @offers(traits, description) }
+  claim every description: Description {
+    if @offers(traits, description) { result.has(description) }
   }
 
-  // No combination of rungs is left out.
-  claim every place_steps, place in traits.places {
-    every start_steps, width in @starts {
-      every age_steps, rung in @ages {
-        result.has(Description {
-          ages: age_band(rung, traits.age),
-          starts: start_band(width, traits.start),
-          place,
-          steps: place_steps + start_steps + age_steps,
-        })
-      }
-    }
+  claim every i in 0..result.size {
+    every j in i..result.size { result[i].steps <= result[j].steps }
   }
 
   var all = List<Description>()

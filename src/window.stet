@@ -20,6 +20,30 @@ pub type Window {
     @min_people == old @min_people and @capacity == old @capacity
   }
 
+// Returns whether this is one of the session's own descriptions, and enough people here share it.
+spec fn Window.hides(self, session: Session, description: Description) -> Bool {
+  @ladders.offers(session.traits, description)
+    and people_in(sharing(@held, description)) >= @min_people
+}
+
+// The rule for the oldest session: `outcome` is the group that goes out, and `rest` is what stays.
+//
+// If any description hides it, it goes out under one that has the fewest steps, with everyone who
+// shares that one and nobody else. Otherwise it alone is withheld. The rest keep their order.
+spec fn Window.settles_as(self, outcome: Group?, rest: [Session]) -> Bool {
+  oldest = @held.first() else return false
+  if outcome is some(group) {
+    @hides(oldest, group.description)
+      and group.sessions == sharing(@held, group.description)
+      and rest == @held.filter(session => not group.description.includes(session.traits))
+      and every choice: Description {
+        if @hides(oldest, choice) { group.description.steps <= choice.steps }
+      }
+  } else {
+    rest == @held[1..] and every choice: Description { not @hides(oldest, choice) }
+  }
+}
+
 pub fn Window.new(take ladders: Ladders, min_people: People, capacity: Capacity) -> Window {
   claim result.min_people == min_people and result.capacity == capacity and result.read == 0
 
@@ -58,7 +82,6 @@ pub fn Window.withhold_unreadable(edit self) {
 pub fn Window.settle_oldest(edit self) -> Group? {
   require not @held.is_empty()
   spec oldest = (old @held)[0]
-  spec choices = (old @ladders).descriptions(oldest.traits)
 
   // A session leaves only by going out in the group, or by being the oldest and withheld.
   claim if result is some(group) {
@@ -71,13 +94,7 @@ pub fn Window.settle_oldest(edit self) -> Group? {
     @held == (old @held)[1..] and @released == old @released and @withheld == old @withheld + 1
   }
 
-  // If any description has enough company, the oldest is released, and is blurred no more than
-  // that.
-  claim every choice in choices {
-    if people_in(sharing(old @held, choice)) >= old @min_people {
-      result is some(group) and group.description.steps <= choice.steps
-    }
-  }
+  claim (old self).settles_as(result, @held)
 
   descriptions = @ladders.descriptions(@held[0].traits)
   for at, description in descriptions {
