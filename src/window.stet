@@ -17,7 +17,9 @@ pub type Window {
   claim @read == @released + @withheld + @held.size
   claim @held.size <= @capacity
   claim every method {
-    @min_people == old @min_people and @capacity == old @capacity
+    identical(@ladders, old @ladders)
+      and @min_people == old @min_people
+      and @capacity == old @capacity
   }
 
 // Returns whether this is one of the session's own descriptions, and enough people here share it.
@@ -45,19 +47,29 @@ spec fn Window.settles_as(self, outcome: Group?, rest: [Session]) -> Bool {
 }
 
 pub fn Window.new(take ladders: Ladders, min_people: People, capacity: Capacity) -> Window {
+  claim identical(result.ladders, old ladders)
   claim result.min_people == min_people and result.capacity == capacity and result.read == 0
 
   Window { ladders, min_people, capacity }
 }
 
-pub fn Window.is_empty(self) -> Bool { @held.is_empty() }
+pub fn Window.is_empty(self) -> Bool {
+  claim result == (@read == @released + @withheld)
+
+  @held.is_empty()
+}
 
 // Adds a session. If the window is full, the oldest is settled first, which may release a group.
 pub fn Window.add(edit self, take session: Session) -> Group? {
   claim @read == old @read + 1
 
   // No session is settled while there's still room to wait for company.
-  claim if (old @held).size < @capacity { result is none and @held == old @held + [old session] }
+  claim if (old @held).size < @capacity {
+    result is none and @held == old @held + [old session]
+  } else {
+    @held.last() == old session and (old self).settles_as(result, @held[..@held.size - 1])
+  }
+
   claim if result is some(group) {
     group.min_people == @min_people
       and is_permutation(group.sessions + @held, old @held + [old session])
@@ -74,6 +86,8 @@ pub fn Window.add(edit self, take session: Session) -> Group? {
 
 // Counts a record that couldn't be read as a session.
 pub fn Window.withhold_unreadable(edit self) {
+  claim @read == old @read + 1 and @withheld == old @withheld + 1 and @held == old @held
+
   @read += 1
   @withheld += 1
 }
@@ -82,6 +96,7 @@ pub fn Window.withhold_unreadable(edit self) {
 pub fn Window.settle_oldest(edit self) -> Group? {
   require not @held.is_empty()
   spec oldest = (old @held)[0]
+  claim @read == old @read
 
   // A session leaves only by going out in the group, or by being the oldest and withheld.
   claim if result is some(group) {
