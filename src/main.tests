@@ -80,6 +80,9 @@ test "nothing is printed if the options, the ladders or the header are wrong" wi
     expect run_with("", "-k 2 missing.csv") == refusal("missing.csv: no such file or folder")
     expect run_with("") == refusal("the input has no header")
     expect run_with(pair) == refusal("the header has no column named card")
+    expect run_with("\"{pair}") == refusal("the header isn't a line of UTF-8 CSV")
+    expect run_with("card,{input_header}")
+      == refusal("the header has more than one column named card")
 
     write_file("ladders.json", `{"ages": [], "starts": [], "branches": []}`)
     expect run_with(input_header) == refusal("ladders.json: ages: there has to be a rung")

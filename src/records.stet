@@ -34,12 +34,36 @@ pub table BadRecord | message: Str {
 
 // Where each column is in a record.
 pub type Columns { count: Size, card: Size, age: Size, start: Size, branch: Size, kept: List<Size> }
+  claim every at in [@card, @age, @start, @branch] + @kept { at < @count }
+
   // Neither the card nor anything that has to be blurred is published as it is.
   claim every at in @kept {
     at != @card and at != @age and at != @start and at != @branch
   }
 
+// Returns whether this column has the name, and no other does.
+spec fn is_only_column(names: [Text], column: Int, wanted: Str) -> Bool {
+  0 <= column < names.size
+    and every at, name in names { (column_key(name) == column_key(wanted)) == (at == column) }
+}
+
 pub fn Columns.from_header(line: [u8], keep: [Text] = []) -> Columns {
+  claim if succeeds {
+    split_cells(line) is some(names)
+      and result.count == names.size
+      and is_only_column(names, result.card, "card")
+      and is_only_column(names, result.age, "age")
+      and is_only_column(names, result.start, "start")
+      and is_only_column(names, result.branch, "branch")
+      and result.kept.size == keep.size
+      and every at, name in keep { is_only_column(names, result.kept[at], name) }
+  }
+
+  // A file with no header has a record here, so a refusal mustn't repeat any of it.
+  claim if fails BadHeader.missing_column(name) | :repeated_column(name) | :private_column(name) {
+    keep.has(name) or name is "card" | "age" | "start" | "branch"
+  }
+
   names = split_cells(line) else fail BadHeader.not_csv
   card = find_column(names, "card")
   age = find_column(names, "age")
@@ -57,6 +81,27 @@ pub fn Columns.from_header(line: [u8], keep: [Text] = []) -> Columns {
 }
 
 pub fn Columns.parse(self, line: [u8], ladders: Ladders) -> Session {
+  // Each part of the session comes from its own cell, so no kept cell is the card's.
+  claim if succeeds {
+    split_cells(line) is some(cells)
+      and cells.size == @count
+      and Card.parse(cells[@card]) == result.card
+      and parse_age(cells[@age].trim()) == result.traits.age
+      and calendar.parse(cells[@start].trim()) == result.traits.start
+      and ladders.branches.get(cells[@branch].trim()) == result.traits.places
+      and result.kept == @kept.map(at => cells[at])
+  }
+
+  // A record is refused only if one of those can't be read.
+  claim if split_cells(line) is some(cells)
+      and cells.size == @count
+      and Card.parse(cells[@card]) is not none
+      and parse_age(cells[@age].trim()) is not none
+      and calendar.parse(cells[@start].trim()) is not none
+      and ladders.branches.has(cells[@branch].trim()) {
+    succeeds
+  }
+
   cells = split_cells(line) else fail BadRecord.not_csv
   if cells.size != @count { fail BadRecord.wrong_cell_count }
 
@@ -77,6 +122,8 @@ fn split_cells(line: [u8]) -> List<Text>? {
 pub fn column_key(name: Str) -> Text { name.trim().lower_ascii() }
 
 fn find_column(names: [Text], wanted: Str) -> Size {
+  claim if succeeds { is_only_column(names, result, wanted) }
+
   keys = names.map(name => column_key(name))
   key = column_key(wanted)
   if keys.count(each => each == key) > 1 { fail BadHeader.repeated_column(wanted) }

@@ -1,3 +1,4 @@
+import random
 import ./samples { sample_ladders, visit }
 
 fn parsed(line: [u8], header: Str = "card,age,start,branch") -> Session {
@@ -11,6 +12,33 @@ test "columns are found by name, and cells may be quoted or padded" {
     == visit("a1", 30, 65, "Harbor")
 }
 
+// Returns a line of CSV, with every cell in quotes.
+fn quoted(cells: [Text]) -> Text {
+  cells.map(cell => `"` + cell.replace(`"`, `""`) + `"`).join(",")
+}
+
+test "whatever a cell holds, and wherever its column is, it stays in that column" (
+  note: Text,
+  name: Text,
+  seed: u64,
+) {
+  var columns: List<(Text, Text)> = [
+    ("card", "a1"),
+    ("age", "30"),
+    ("start", "0001-01-01T01:05"),
+    ("branch", "Harbor"),
+    ("note", note),
+    ("name", name),
+    ("use", "web"),
+  ]
+  var rng = random.new(seed)
+  rng.shuffle(edit columns)
+
+  header = Columns.from_header(quoted(columns.map(column => column.0)), ["use", "note"])
+  expect header.parse(quoted(columns.map(column => column.1)), sample_ladders())
+    == Session { ..visit("a1", 30, 65, "Harbor"), kept: ["web", note] }
+}
+
 test "a header needs each column once" {
   expect Columns.from_header("card,age,start") fails :missing_column("branch")
   expect Columns.from_header("card,age,start,branch,Card") fails :repeated_column("card")
@@ -19,6 +47,9 @@ test "a header needs each column once" {
 
 test "a record that can't be read says why" {
   expect parsed(`a1,30,2027-01-07T09:05,"Central`) fails BadRecord.not_csv
+  expect parsed(
+    "a1,30,2027-01-07T09:05,Central\rb2,30,2027-01-07T09:05,Central"
+  ) fails BadRecord.not_csv
   expect parsed(concat(["a", [0xff], ",30,2027-01-07T09:05,Central"])) fails BadRecord.not_csv
   expect parsed(each("a1,30", "a1,30,2027-01-07T09:05,Central,")) fails :wrong_cell_count
   expect parsed(",30,2027-01-07T09:05,Central") fails :no_card
