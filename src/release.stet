@@ -1,9 +1,11 @@
 // Writes the release as CSV.
+part proofs/release
+
 import csv
 import ./calendar
 import ./group { Group }
 import ./records { column_key }
-import ./session { Description }
+import ./session { Age, Description }
 
 const description_columns: List<Text> = [
   "age_from", "age_to", "start_from", "start_before", "place",
@@ -17,14 +19,51 @@ pub fn repeats_a_column(keep: [Text]) -> Bool {
 
 pub fn header(keep: [Text]) -> Text { as_csv([description_columns + keep]) }
 
+pub fn rows(group: Group) -> Text { as_csv(row_cells(group)) }
+
 // Returns a row for each of the group's sessions. They're sorted, because the order in which they
 // arrived would tell more about their start times than the band does.
-pub fn rows(group: Group) -> Text {
+fn row_cells(group: Group) -> List<List<Text>> {
+  claim is_permutation(
+    result,
+    group.sessions.map(session => description_cells(group.description) + session.kept),
+  )
+  claim result.sorted((a, b) => a < b)
+
   shared_cells = description_cells(group.description)
-  as_csv(group.sessions.map(session => shared_cells + session.kept).sorted())
+  lines = group.sessions.map(session => shared_cells + session.kept)
+  proof rows_can_be_sorted(lines)
+  lines.sorted()
+}
+
+// Whose sessions they are, their true ages, starts and branches, and the order in which they came
+// make no difference to what's published.
+pub proof fn rows_tell_nothing_more(a: Group, b: Group) {
+  require a.description == b.description
+  require is_permutation(
+    a.sessions.map(session => session.kept),
+    b.sessions.map(session => session.kept),
+  )
+
+  claim rows(a) == rows(b)
+
+  same_kept_cells_same_rows(a, b)
 }
 
 fn description_cells(description: Description) -> List<Text> {
+  claim result.size == description_columns.size and result[4] == description.place
+
+  // A reader who takes age_from and age_to as the first and last ages finds just those of the band.
+  claim every age: Age {
+    description.ages.includes(age)
+      == (result[0].to_int() is some(first)
+        and first <= age
+        and (result[1] == "" or (result[1].to_int() is some(last) and age <= last)))
+  }
+
+  claim result[2] == calendar.format(description.starts.from)
+  claim if description.starts.before is some(end) { result[3] == calendar.format(end) }
+
   (ages, starts) = (description.ages, description.starts)
   [
     "{ages.from}",
