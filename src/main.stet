@@ -4,7 +4,7 @@
 import cli
 import io
 import system
-import ./group { People }
+import ./group { Group, People, people_in }
 import ./ladder_file { InvalidLadders }
 import ./records { BadHeader, BadRecord, Columns }
 import ./release
@@ -29,44 +29,142 @@ Options is cli.Cli {
   keep as "--keep COLUMN"
 }
 
+// Apart from the help, all that's printed is the header and the rows of groups.
+claim never uses Stdout except [publish_header, publish, cli.read, cli.report]
+
 fn warn(message: Str) { Log.line("blur-sessions: {system.unquoted_line(message)}") }
 
+// These two are all that can report on the records, and neither is given any of their text.
+fn report_unreadable(line_number: Int, problem: BadRecord) {
+  warn("line {line_number} is withheld: {problem.message}")
+}
+
+fn report_counts(read: Size, released: Size, withheld: Size) {
+  warn("read {read}, released {released}, withheld {withheld}")
+}
+
+fn publish_header(keep: [Text]) { io.write_stdout(release.header(keep)) }
+
+fn publish(group: Group) {
+  claim if succeeds { io.printed() == release.rows(group).bytes }
+
+  io.write_stdout(release.rows(group))
+}
+
+spec fn groups_formed() -> Int {
+  Window.settle_oldest.calls.count(call => call.result is some(some(_)))
+}
+
+spec fn sessions_in_groups() -> Int {
+  Window.settle_oldest.calls.sum(call => if call.result is some(some(group)) {
+    group.sessions.size
+  } else {
+    0
+  })
+}
+
+// Counts the lines after the header that aren't blank.
+spec fn records_so_far() -> Int {
+  reads = io.Reader.read_line.calls
+  reads[min(1, reads.size)..].count(
+    call => call.result is some(some(line)) and not line.trim().is_empty()
+  )
+}
+
 // Returns false if any record couldn't be read.
-fn blur(options: Options, write: fn([u8]) fails io.Error) -> Bool {
+fn blur(options: Options) -> Bool {
+  claim if succeeds { result == Columns.parse never failed }
+  claim never uses Log except [report_unreadable, report_counts]
+
+  // Nobody is published among fewer people than the command line asked for.
+  claim before publish(group) { people_in(group.sessions) >= options.people }
+
+  // A record is a line of the input, and keeps only the columns that were asked for.
+  claim before Columns.from_header(_, keep) { keep == options.keep }
+  claim before Columns.parse(_, text, _) {
+    last io.Reader.read_line returned some(latest) and latest == text
+  }
+
+  // There's one window, with the settings that were given, and it gets every readable record.
+  claim Window.new.calls.size <= 1
+  claim before Window.new(ladders, people, capacity) {
+    last ladder_file.parse returned given
+      and identical(ladders, given)
+      and people == options.people
+      and capacity == options.window
+  }
+
+  claim before Window.add(_, session) { last Columns.parse returned parsed and parsed == session }
+  claim if succeeds {
+    Window.add.calls.size == Columns.parse.calls.count(call => call.result is not none)
+  }
+
+  // No session's wait is cut short: the window is full, or the input has ended.
+  claim before Window.settle_oldest(waiting) {
+    waiting.read - waiting.released - waiting.withheld == options.window
+      or last io.Reader.read_line returned none
+  }
+
+  // Each group that leaves the window is published once.
+  claim before publish(group) {
+    last Window.settle_oldest returned some(formed)
+      and formed == group
+      and publish.calls.size == groups_formed() - 1
+  }
+
+  // The counts are reported at the end, and are those of the real input and output.
+  claim succeeds == report_counts called
+  claim before report_counts(read, released, withheld) {
+    last io.Reader.read_line returned none
+      and publish.calls.size == groups_formed()
+      and read == records_so_far()
+      and released == sessions_in_groups()
+      and read == released + withheld
+  }
+
   ladders = ladder_file.parse(io.read(options.ladders.path()))
   var input = io.reader_or_stdin(options.sessions?.path())
   header = input.read_line() else fail BadHeader.absent
   columns = Columns.from_header(header, options.keep)
-  write(release.header(options.keep))
+  publish_header(options.keep)
 
   var window = Window.new(ladders, options.people, options.window)
   var line_number = 1, is_all_readable = true
   while input.read_line() is some(line) {
+    invariant is_all_readable == Columns.parse never failed
+    invariant io.Reader.read_line.calls.size >= 1
+    invariant Window.add.calls.size == Columns.parse.calls.count(call => call.result is not none)
+    invariant window.read == records_so_far()
+    invariant window.released == sessions_in_groups()
+    invariant publish.calls.size == groups_formed()
+
     line_number += 1
     if line.trim().is_empty() { continue }
     session = columns.parse(line, ladders) catch BadRecord(problem) {
-      warn("line {line_number} is withheld: {problem.message}")
+      report_unreadable(line_number, problem)
       window.withhold_unreadable()
       is_all_readable = false
       continue
     }
 
-    if window.add(session) is some(group) { write(release.rows(group)) }
+    if window.add(session) is some(group) { publish(group) }
   }
 
   while not window.is_empty() {
-    if window.settle_oldest() is some(group) { write(release.rows(group)) }
+    invariant window.read == records_so_far()
+    invariant window.released == sessions_in_groups()
+    invariant publish.calls.size == groups_formed()
+
+    if window.settle_oldest() is some(group) { publish(group) }
   }
 
-  // The window is empty, so the counts that are reported add up.
-  prove window.read == window.released + window.withheld
-  warn("read {window.read}, released {window.released}, withheld {window.withheld}")
+  report_counts(window.read, window.released, window.withheld)
   is_all_readable
 }
 
 fn main() -> u8 {
   options = cli.read<Options>("blur-sessions") catch e { return cli.report(e) }
-  is_all_readable = blur(options, text => io.write_stdout(text)) catch e {
+  is_all_readable = blur(options) catch e {
     warn(match e {
       InvalidLadders(invalid) => "{options.ladders.text()}: {invalid.message}"
       BadHeader(problem) => problem.message()
