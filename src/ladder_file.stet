@@ -20,6 +20,17 @@ pub fn parse(bytes: [u8]) -> Ladders {
 }
 
 fn age_ladder(rungs: [List<Age>]) -> List<AgeRung> {
+  claim if succeeds {
+    result.size == rungs.size and every at, rung in result { rung == rungs[at] }
+  }
+
+  // A step up only merges bands, so fewer steps never means more blurring.
+  claim if succeeds {
+    every at in 1..result.size {
+      every age in result[at] { result[at - 1].has(age) }
+    }
+  }
+
   if rungs.is_empty() {
     fail InvalidLadders { message: "ages: there has to be a rung" }
   }
@@ -44,6 +55,15 @@ fn merges_bands(wider: AgeRung, narrower: AgeRung) -> Bool {
 }
 
 fn start_ladder(rungs: [Text]) -> List<StartRung> {
+  claim if succeeds {
+    result.size == rungs.size and every at, width in result { parse_width(rungs[at]) == width }
+  }
+
+  // A step up only merges bands, so fewer steps never means more blurring.
+  claim if succeeds {
+    every at in 1..result.size { result[at] % result[at - 1] == 0 }
+  }
+
   if rungs.is_empty() {
     fail InvalidLadders { message: "starts: there has to be a rung" }
   }
@@ -79,6 +99,15 @@ fn parse_width(text: Str) -> StartRung? {
 
 // The places have to form a tree, so that a published name means just one thing.
 fn branch_ladders(ladders: [Places]) -> Map<Text, Frozen<Places>> {
+  // A branch is only ever published as itself, or as a place that's listed after it.
+  claim if succeeds {
+    every name, places in result { places.first() == name and ladders.has(places) }
+  }
+
+  claim if succeeds {
+    every places in ladders { places.first() is some(name) and result.has(name) }
+  }
+
   if ladders.is_empty() {
     fail InvalidLadders { message: "branches: there has to be a branch" }
   }
