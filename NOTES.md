@@ -31,7 +31,7 @@
   takes no room in the window. A blank line isn't a record.
 - A quoted cell can't span lines. Each line is read as a record of its own.
 - Column names ignore ASCII case, and branch names don't. Spaces around a column name, an age, a start
-  or a branch are ignored.
+  or a branch are ignored, and so are those around a place's name on the ladders.
 - "Oldest" means first in the input. Records that are out of time order are accepted.
 - Time bands are counted from a Monday at midnight, on the wall clock, with no clock changes. A width
   that doesn't divide a day or a week begins at different times on different days.

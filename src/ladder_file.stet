@@ -15,7 +15,8 @@ pub fn parse(bytes: [u8]) -> Ladders {
   Ladders {
     ages: age_ladder(file.ages),
     starts: start_ladder(file.starts),
-    branches: branch_ladders(file.branches),
+    // A record's branch is trimmed too, so it could never match a name with spaces around it.
+    branches: branch_ladders(file.branches.map(places => places.map(place => copy place.trim()))),
   }
 }
 

@@ -50,7 +50,8 @@ test "a time rung merges bands of the one before" {
 
 test "the places form a tree" {
   expect refusal(branches: each("[[]]", `[["A", " "]]`)) == "branches: a name is missing"
-  expect refusal(branches: `[["A"], ["A", "X"]]`) == `branches: "A" is listed twice`
+  expect refusal(branches: each(`[["A"], ["A", "X"]]`, `[["A"], ["A "]]`))
+    == `branches: "A" is listed twice`
   expect refusal(branches: `[["B", "A"], ["A"]]`)
     == `branches: "A" is both a branch and a wider place`
 

@@ -55,6 +55,18 @@ test "a byte-order mark, CR LF, blank lines and an unended last line are read" w
   })
 }
 
+test "spaces around a place's name on the ladders are ignored" with scenarios {
+  with_tool(() => {
+    branches = `[["Elm Park ", "North"], ["Hillcrest", " North"]]`
+    write_file("ladders.json", "\{\"ages\": [[0]], \"starts\": [\"1h\"], \"branches\": {branches}}")
+    input = "{input_header}1,30,2027-01-04T09:00,Elm Park \n2,30,2027-01-04T09:00,Hillcrest\n"
+    expect run_with(input) == CommandResult {
+      stdout: output_header + "0,,2027-01-04T09:00,2027-01-04T10:00,North\n".repeat(2),
+      stderr: "blur-sessions: read 2, released 2, withheld 0\n",
+    }
+  })
+}
+
 test "an unreadable record is withheld, and reported without its cells" with scenarios {
   with_tool(() => {
     swapped = "30,30,2027-01-04T09:00,2100417\n"
