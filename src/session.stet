@@ -24,6 +24,12 @@ pub fn Band.includes(self, value: Size) -> Bool {
 pub data Description { ages: Band, starts: Band, place: Text, steps: Size }
 
 pub fn Description.includes(self, traits: Traits) -> Bool {
+  // The claims about groups call this too, so its meaning is spelled out here without any helper.
+  claim result
+    == (@ages.from <= traits.age < (@ages.before else traits.age + 1)
+      and @starts.from <= traits.start < (@starts.before else traits.start + 1)
+      and any place in traits.places { place == @place })
+
   @starts.includes(traits.start) and @ages.includes(traits.age) and traits.places.has(@place)
 }
 
