@@ -33,8 +33,8 @@
 - Column names ignore ASCII case, and branch names don't. Spaces around a column name, an age, a start
   or a branch are ignored, and so are those around a place's name on the ladders.
 - "Oldest" means first in the input. Records that are out of time order are accepted.
-- Time bands are counted from a Monday at midnight, on the wall clock, with no clock changes. A width
-  that doesn't divide a day or a week begins at different times on different days.
+- Time bands are counted from 0001-01-01T00:00, a Monday, on the wall clock, with no clock changes. A
+  width that doesn't divide a day or a week begins at different times on different days.
 - The places have to form a tree: a wider place can't have a branch's name, and always widens the same
   way. Branches may have ladders of different lengths.
 - `--window` can't be less than `--people`, and `--keep` can't give the release two columns with one

@@ -151,20 +151,85 @@ test "a kept column has to exist, and have a name of its own" with scenarios {
 type FewPeople = Int where 2 <= it <= 4
 type SpareRoom = Int where 0 <= it <= 12
 
+fn expect_model(library: model.Library, visits: [model.Visit], people: Int, window: Int) {
+  expected = library.outcome(visits, people, window)
+  unreadable = expected.unreadable_lines
+  counts = "read {visits.size}, released {expected.rows.size}, withheld {expected.withheld + unreadable.size}"
+  messages = unreadable.map(line => "line {line} is withheld: it has no card number") + [counts]
+
+  write_file("ladders.json", library.ladder_file())
+  expect run_with(library.input(visits), "-k {people} -w {window} --keep number") == CommandResult {
+    exit_code: if unreadable.is_empty() { 0 } else { 1 },
+    stdout: "{output_header.trim()},number\n" + expected.rows.map(row => "{row}\n").join(""),
+    stderr: messages.map(message => "blur-sessions: {message}\n").join(""),
+  }
+}
+
 test "the release and the counts match a plain model's" (
   visits: List<model.Visit>,
   people: FewPeople,
   spare_room: SpareRoom,
 ) with scenarios {
-  window = people + spare_room
-  expected = model.outcome(visits, people, window)
-  withheld = expected.withheld + expected.unreadable
+  with_tool(() => expect_model(model.Library {}, visits, people, people + spare_room))
+}
+
+test "they match the model's on any ladders, and over several days" (
+  library: model.Library,
+  visits: List<model.Visit>,
+  people: FewPeople,
+  spare_room: SpareRoom,
+) with scenarios {
+  with_tool(() => expect_model(library, visits, people, people + spare_room))
+}
+
+// Drawn cases might miss one of these, or release nothing in it.
+test "each width matches the model's around each day's midnight" with scenarios {
+  visits: List<model.Visit> = [
+    model.Visit { visitor: :ann, age: :adult, start: :first, branch: :a },
+    model.Visit { visitor: :bob, age: :adult, start: :second, branch: :a },
+    model.Visit { visitor: :cy, age: :adult, start: :third, branch: :a },
+    model.Visit { visitor: :di, age: :adult, start: :third, branch: :a },
+  ]
+  with_tool(
+    () => for day in model.Day.all {
+      for width in model.Width.all {
+        library = model.Library {
+          day,
+          width,
+          factors: [:seven],
+          offsets: [:night_before, :midnight, :seventh_night],
+        }
+
+        expect_model(library, visits, 2, 4)
+      }
+    }
+  )
+}
+
+// Returns the band in which two people's starts are published, or none if they're withheld.
+fn shared_band(width: Str, first: Str, second: Str) -> Text? {
+  write_file(
+    "ladders.json",
+    "\{\"ages\": [[0]], \"starts\": [\"{width}\"], \"branches\": [[\"A\"]]}",
+  )
+  found = run_with("{input_header}1,30,{first},A\n2,30,{second},A\n")
+  expect found.exit_code == 0
+  row = try found.stdout.lines().get(1)
+  row.trim_prefix("0,,").trim_suffix(",A")
+}
+
+// These were worked out apart from both the program and the model.
+test "a band may be a week wide, cross midnight, or not divide a day" with scenarios {
   with_tool(() => {
-    write_file("ladders.json", model.ladders)
-    found = run_with(model.input(visits), "-k {people} -w {window} --keep number")
-    expect found.stdout.lines()[1..].join("\n") == expected.rows.join("\n")
-    expect found.stderr.lines().last()
-      == "blur-sessions: read {visits.size}, released {expected.rows.size}, withheld {withheld}"
-    expect found.exit_code == if expected.unreadable > 0 { 1 } else { 0 }
+    expect shared_band("1w", "2026-12-28T00:00", "2027-01-03T23:59:59")
+      == "2026-12-28T00:00,2027-01-04T00:00"
+    expect shared_band("1w", "2027-01-03T23:59:59", "2027-01-04T00:00") is none
+    expect shared_band("7h", "2027-01-04T21:00", "2027-01-05T03:59")
+      == "2027-01-04T21:00,2027-01-05T04:00"
+    expect shared_band("7h", "2027-01-05T03:59", "2027-01-05T04:00") is none
+    expect shared_band("5d", "2028-02-29T00:00", "2028-03-01T12:00")
+      == "2028-02-29T00:00,2028-03-05T00:00"
+    expect shared_band("1d", "9999-12-31T00:00", "9999-12-31T23:59")
+      == "9999-12-31T00:00,10000-01-01T00:00"
   })
 }

@@ -1,8 +1,6 @@
 // A slow, plain version of the whole filter, which calls none of the program's code. Each value has
-// its ladder written out as the text that's published, and visits look alike if that text is equal.
-
-pub const ladders = `{"ages": [[0, 13, 18], [0, 18]], "starts": ["30m", "1h", "1d"], `
-  + `"branches": [["A", "North", "City"], ["B", "North", "City"], ["C", "City"]]}`
+// its ladder worked out as the text that's published, and visits look alike if that text is equal.
+import time
 
 // There are few values, so that visits often share them, and they're at the edges of their bands.
 pub table Visitor | card: Str | person: Int {
@@ -14,66 +12,179 @@ pub table Visitor | card: Str | person: Int {
   guest           | ""        | 0
 }
 
-pub table Age | years: Int | ladder: Str {
-  child       | 12         | "0,12|0,17"
-  teen        | 17         | "13,17|0,17"
-  adult       | 18         | "18,|18,"
+pub table Age | years: Int {
+  child       | 12
+  teen        | 17
+  adult       | 18
 }
 
-pub table Start | clock: Str | ladder: Str {
-  nine          | "09:00:00" | "09:00 09:30|09:00 10:00"
-  almost_ten    | "09:59:59" | "09:30 10:00|09:00 10:00"
-  ten           | "10:00:00" | "10:00 10:30|10:00 11:00"
-}
-
-pub table Branch | ladder: Str {
-  a              | "A|North|City"
-  b              | "B|North|City"
-  c              | "C|City"
-}
-
+pub type Start = first | second | third
+pub type Branch = a | b | c
 pub data Visit { visitor: Visitor, age: Age, start: Start, branch: Branch }
 
-pub data Outcome { rows: List<Text> = [], withheld: Int = 0, unreadable: Int = 0 }
+pub table Day | date: Str {
+  monday      | "2027-01-04"
+  thursday    | "2027-01-07"
+  new_year    | "2027-01-01"
+  after_leap  | "2028-03-01"
+  epoch       | "1970-01-01"
+  century     | "2100-03-01"
+}
+
+pub table Offset | after_midnight: Duration {
+  nine           | 9h
+  almost_ten     | 10h - 1s
+  ten            | 10h
+  midnight       | 0s
+  night_before   | 0s - 1s
+  next_day       | 24h
+  seventh_night  | 168h - 1s
+  next_week      | 168h
+}
+
+pub table Width | minutes: Int {
+  half_hour     | 30
+  one_minute    | 1
+  fifty_minutes | 50
+  seven_hours   | 420
+  day           | 1440
+  week          | 10_080
+}
+
+pub table Factor | times: Int {
+  two            | 2
+  five           | 5
+  seven          | 7
+  twenty_four    | 24
+}
+
+pub table Edge | age: Int {
+  twelve       | 12
+  thirteen     | 13
+  eighteen     | 18
+  nineteen     | 19
+}
+
+// The ladders of branches A, B and C.
+pub table Tree | ladders: Str {
+  uneven       | "A North City,B North City,C City"
+  even         | "A North City,B South City,C South City"
+  two_towns    | "A Town,B Town,C Village"
+  never_widens | "A,B,C"
+}
+
+type Edges = List<Edge> where it.size <= 4
+type Factors = List<Factor> where it.size <= 3
+
+// A library's ladders, and the three times at which its visits begin. The first age rung has all
+// the edges, and each later one drops one of `merged`. Each factor gives a wider start rung.
+pub data Library {
+  edges: Edges = [:thirteen, :eighteen],
+  merged: Edges = [:thirteen],
+  width: Width = :half_hour,
+  factors: Factors = [:two, :twenty_four],
+  tree: Tree = :uneven,
+  day: Day = :monday,
+  offsets: [Offset; 3] = [:nine, :almost_ten, :ten],
+}
+
+pub data Outcome { rows: List<Text> = [], withheld: Int = 0, unreadable_lines: List<Int> = [] }
+
+fn Library.age_rungs(self) -> List<List<Int>> {
+  var rung = Set.of([0] + (@edges + @merged).map(edge => edge.age)).keys().sorted()
+  var rungs: List<List<Int>> = [rung]
+  for edge in @merged {
+    rung.retain(age => age != edge.age)
+    rungs.push_unique(rung)
+  }
+
+  rungs
+}
+
+fn Library.widths(self) -> List<Int> {
+  var widths: List<Int> = [@width.minutes]
+  for at, factor in @factors { widths.push(widths[at] * factor.times) }
+  widths
+}
+
+fn Library.places(self, branch: Branch) -> List<Text> {
+  @tree.ladders.split(',').list()[Int(branch)].words().map(place => copy place)
+}
+
+fn Library.moment(self, start: Start) -> Moment {
+  midnight_of(@day.date) + @offsets[Int(start)].after_midnight
+}
+
+fn midnight_of(date: Str) -> Moment { time.parse("{date}T00:00:00Z") else panic("that's a date") }
+
+fn width_text(minutes: Int) -> Text {
+  if minutes % 10_080 == 0 { return "{minutes / 10_080}w" }
+  if minutes % 1440 == 0 { return "{minutes / 1440}d" }
+  if minutes % 60 == 0 { "{minutes / 60}h" } else { "{minutes}m" }
+}
+
+fn json_list(texts: [Text]) -> Text { `["` + texts.join(`", "`) + `"]` }
+
+pub fn Library.ladder_file(self) -> Text {
+  starts = json_list(@widths().map(width_text))
+  branches = Branch.all.map(branch => json_list(@places(branch))).join(", ")
+  "\{\"ages\": {@age_rungs()}, \"starts\": {starts}, \"branches\": [{branches}]}"
+}
 
 // The number on each record shows which of them were released.
-pub fn input(visits: [Visit]) -> Text {
+pub fn Library.input(self, visits: [Visit]) -> Text {
   var text = "card,age,start,branch,number\n"
   for number, visit in visits {
-    start = "2027-01-04T{visit.start.clock}"
+    start = time.format(@moment(visit.start))
     branch = visit.branch.name.upper_ascii()
-    text.add("{visit.visitor.card},{visit.age.years},{start},{branch},{number}\n")
+    text.add("{visit.visitor.card},{visit.age.years},{start[..19]},{branch},{number}\n")
   }
 
   text
 }
 
-fn start_ladder(start: Start) -> List<Text> {
-  within_day =
-    start.ladder.split('|').map(band => "2027-01-04T" + band.replace(" ", ",2027-01-04T"))
-  within_day + ["2027-01-04T00:00,2027-01-05T00:00"]
+// Counts down and up from the age, a year at a time, to the ends of its band.
+fn age_cells(rung: [Int], age: Int) -> Text {
+  var first = age, last = age
+  while not rung.has(first) { first -= 1 }
+  while not rung.has(last + 1) {
+    if last == 150 { return "{first}," }
+    last += 1
+  }
+
+  "{first},{last}"
 }
 
-// Returns every description of a visit, after its rank, where the least is the one to prefer.
-fn descriptions(visit: Visit) -> List<((Int, Int, Int), Text)> {
-  var all = List<((Int, Int, Int), Text)>()
-  for i, age in visit.age.ladder.split('|').list() {
-    for j, start in start_ladder(visit.start) {
-      for k, place in visit.branch.ladder.split('|').list() {
-        all.push(((i + j + k, k, j), "{age},{start},{place}"))
+fn start_cells(minutes: Int, start: Moment) -> Text {
+  first_monday = midnight_of("0001-01-01")
+  from = first_monday + 1m * minutes * ((start - first_monday).seconds() / (60 * minutes))
+  "{time.format(from)[..16]},{time.format(from + 1m * minutes)[..16]}"
+}
+
+// A visit's person, and each of its descriptions, with the one to prefer first.
+data Record { number: Int, person: Int, descriptions: List<Text> }
+
+fn Library.descriptions(self, visit: Visit) -> List<Text> {
+  ages = @age_rungs().map(rung => age_cells(rung, visit.age.years))
+  starts = @widths().map(width => start_cells(width, @moment(visit.start)))
+  var ranked = List<((Int, Int, Int), Text)>()
+  for i, age in ages {
+    for j, start in starts {
+      for k, place in @places(visit.branch) {
+        ranked.push(((i + j + k, k, j), "{age},{start},{place}"))
       }
     }
   }
 
-  all
+  ranked.sorted().map(((_, text)) => text)
 }
 
-fn settle(visits: [Visit], people: Int, edit held: List<Int>, edit outcome: Outcome) {
-  for (_, text) in descriptions(visits[held[0]]).sorted() {
-    alike = held.filter(number => descriptions(visits[number]).any(other => other.1 == text))
-    if Set.of(alike.map(number => visits[number].visitor.person)).size >= people {
-      outcome.rows += alike.map(number => "{text},{number}").sorted()
-      held.retain(number => not alike.has(number))
+fn settle(people: Int, edit held: List<Record>, edit outcome: Outcome) {
+  for text in copy held[0].descriptions {
+    alike = held.filter(record => record.descriptions.has(text))
+    if Set.of(alike.map(record => record.person)).size >= people {
+      outcome.rows += alike.map(record => "{text},{record.number}").sorted()
+      held.retain(record => not alike.has(record))
       return
     }
   }
@@ -82,18 +193,18 @@ fn settle(visits: [Visit], people: Int, edit held: List<Int>, edit outcome: Outc
   outcome.withheld += 1
 }
 
-pub fn outcome(visits: [Visit], people: Int, window: Int) -> Outcome {
-  var found = Outcome {}, held = List<Int>()
+pub fn Library.outcome(self, visits: [Visit], people: Int, window: Int) -> Outcome {
+  var found = Outcome {}, held = List<Record>()
   for number, visit in visits {
     if visit.visitor is :guest {
-      found.unreadable += 1
+      found.unreadable_lines.push(number + 2)
       continue
     }
 
-    held.push(number)
-    if held.size == window { settle(visits, people, edit held, edit found) }
+    held.push(Record { number, person: visit.visitor.person, descriptions: @descriptions(visit) })
+    if held.size == window { settle(people, edit held, edit found) }
   }
 
-  while not held.is_empty() { settle(visits, people, edit held, edit found) }
+  while not held.is_empty() { settle(people, edit held, edit found) }
   found
 }
