@@ -101,6 +101,21 @@ test "nothing is printed if the options, the ladders or the header are wrong" wi
   })
 }
 
+test "no message shows a card, even if the files are mixed up" with scenarios {
+  with_tool(() => {
+    text = each(
+      "2100417,30,2027-01-04T09:00,Central\n",
+      `"2100417"`,
+      `[{"card": "2100417"}]`,
+      `{"2100417": {"age": 30}}`,
+    )
+    write_file("cards", text)
+    found = run_command(each("-l cards -k 2 sessions.csv", "-l ladders.json -k 2 cards"))
+    expect found.exit_code == 2 and found.stdout == ""
+    expect not found.stderr.contains("2100417")
+  })
+}
+
 test "a run whose output is lost doesn't report it as released" with scenarios {
   with_tool(() => {
     process = start_command("-l ladders.json -k 3 sessions.csv")
