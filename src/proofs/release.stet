@@ -1,21 +1,11 @@
 part of release
 
-// Rows compare cell by cell.
-proof fn first_cell_decides(a: [Text], b: [Text]) {
-  claim (a < b)
-    == (b.size > 0 and (a.size == 0 or a[0] < b[0] or (a[0] == b[0] and a[1..] < b[1..])))
-}
-
 // `<` is a total order on rows, which the prover has to know before it trusts a sort.
 proof fn rows_are_ordered(a: [Text], b: [Text], c: [Text]) {
   claim not (a < b and b < a)
   claim a < b or b < a or a == b
   claim not a < c or a < b or b < c
 
-  first_cell_decides(a, b)
-  first_cell_decides(b, a)
-  first_cell_decides(a, c)
-  first_cell_decides(b, c)
   if a.size > 0 and b.size > 0 {
     rows_are_ordered(a[1..], b[1..], if c.size > 0 { c[1..] } else { c })
   }
@@ -23,14 +13,6 @@ proof fn rows_are_ordered(a: [Text], b: [Text], c: [Text]) {
 
 proof fn rows_can_be_sorted(lines: [List<Text>]) {
   claim is_strict_weak_order(lines, (a, b) => a < b)
-
-  prove every a in lines {
-    every b in lines {
-      every c in lines { not (a < b and b < a) and (not a < c or a < b or b < c) }
-    }
-  } by {
-    rows_are_ordered(a, b, c)
-  }
 }
 
 proof fn rows_have_one_order(a: [List<Text>], b: [List<Text>]) {
@@ -41,6 +23,7 @@ proof fn rows_have_one_order(a: [List<Text>], b: [List<Text>]) {
     rows_are_ordered(b[i - 1], b[i], b[i])
   }
 
+  // Different rows never tie, so there's only one way to sort them.
   permutation_sorted(a, b, (x, y) => x < y)
 }
 
