@@ -11,6 +11,17 @@ LadderFile is Json
 pub data InvalidLadders { message: Text }
 
 pub fn parse(bytes: [u8]) -> Ladders {
+  // A step up only merges bands, so fewer steps never means more blurring.
+  claim if succeeds {
+    every at in 1..result.ages.size {
+      every age in result.ages[at] { result.ages[at - 1].has(age) }
+    }
+  }
+
+  claim if succeeds {
+    every at in 1..result.starts.size { result.starts[at] % result.starts[at - 1] == 0 }
+  }
+
   file = json.decode_strict<LadderFile>(bytes) catch e { fail InvalidLadders { message: "{e}" } }
   Ladders {
     ages: age_ladder(file.ages),
@@ -23,13 +34,6 @@ pub fn parse(bytes: [u8]) -> Ladders {
 fn age_ladder(rungs: [List<Age>]) -> List<AgeRung> {
   claim if succeeds {
     result.size == rungs.size and every at, rung in result { rung == rungs[at] }
-  }
-
-  // A step up only merges bands, so fewer steps never means more blurring.
-  claim if succeeds {
-    every at in 1..result.size {
-      every age in result[at] { result[at - 1].has(age) }
-    }
   }
 
   if rungs.is_empty() {
@@ -58,11 +62,6 @@ fn merges_bands(wider: AgeRung, narrower: AgeRung) -> Bool {
 fn start_ladder(rungs: [Text]) -> List<StartRung> {
   claim if succeeds {
     result.size == rungs.size and every at, width in result { parse_width(rungs[at]) == width }
-  }
-
-  // A step up only merges bands, so fewer steps never means more blurring.
-  claim if succeeds {
-    every at in 1..result.size { result[at] % result[at - 1] == 0 }
   }
 
   if rungs.is_empty() {

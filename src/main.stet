@@ -79,10 +79,19 @@ fn blur(options: Options) -> Bool {
   // Nobody is published among fewer people than the command line asked for.
   claim before publish(group) { people_in(group.sessions) >= options.people }
 
-  // A record is a line of the input, and keeps only the columns that were asked for.
-  claim before Columns.from_header(_, keep) { keep == options.keep }
-  claim before Columns.parse(_, text, _) {
-    last io.Reader.read_line returned some(latest) and latest == text
+  // Each line is read by the columns of the first, and keeps only those that were asked for.
+  claim before Columns.from_header(names, keep) {
+    io.Reader.read_line.calls.size == 1
+      and last io.Reader.read_line returned some(first)
+      and first == names
+      and keep == options.keep
+  }
+
+  claim before Columns.parse(_, text, ladders) {
+    last io.Reader.read_line returned some(latest)
+      and latest == text
+      and last ladder_file.parse returned given
+      and identical(ladders, given)
   }
 
   // There's one window, with the settings that were given, and it gets every readable record.
