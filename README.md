@@ -61,20 +61,43 @@ wide, and nothing is widened past its last rung.
 - A person is a card. Someone who has two cards counts as two people.
 
 ## What's proved, and what's tested
-Proved, for the sessions and ladders as they were read:
-- Every group has at least the required number of different cards, however many sessions each had.
-- A group's age band, time band and place include those of each of its sessions.
-- A session leaves the window once, by being released or withheld. The counts add up to the records
-  read, and the window never holds more than it may.
-- The oldest session is released if any combination of its rungs is shared by enough people in the
-  window, and no such combination has fewer steps than the one that's used.
-- The card, age, start and branch columns are never among the kept ones.
+Proved, for any input, and for the options and ladders as they were read:
+- Every published group has at least `--people` different cards, however many sessions each had. Two
+  spellings are one card just when they differ only in case, leading zeros, or characters other than
+  ASCII letters and digits.
+- A group's age band, time band and place include those of each of its sessions. They're made of one
+  rung from each of the oldest session's ladders, and each band is exactly the one that its rung gives.
+- A session is settled only when the window is full or the input has ended. It's then released if any
+  combination of its rungs is shared by enough people in the window, and no such combination has fewer
+  steps than the one that's used. Everyone in the window who shares that one goes out with it.
+- The window keeps the ladders and the size that it was given, and never holds more than it may. A step
+  up the age or start ladder only merges bands.
+- If the run finishes, each group was published once, and the counts are true: `read` is the number of
+  lines after the header that aren't blank, `released` is the number of sessions in those groups, and
+  `withheld` is the rest.
+- A session's card, age, start, branch and kept cells each come from the one column with that name, and
+  those four columns are never kept. A record is unreadable only if it isn't CSV, has the wrong number
+  of cells, or one of those four can't be read.
+- A group has a row for each session, with the description and that session's kept cells. `age_from`
+  and `age_to` are the band's first and last ages. Nothing else about the sessions affects those rows,
+  not even the order in which they came.
+- A refused header's message names only a required column or one from `--keep`.
 
-The compiler refuses code that prints a card once it has been parsed, and the program can read only
-standard input and the two files that you name.
+The compiler checks that only the header, groups and the help are printed, that a record is reported
+only by its line number and a fixed reason, and that a parsed card can't be printed. At run time, the
+program can read only standard input and the two files that you name.
 
-Only tested: reading the CSV, times and ladders, matching different spellings of a card, breaking
-ties, writing each group's rows, and keeping the input's cells out of messages. The proofs take the
-meaning of "include" from the two short `includes` methods in src/session.stet, which are tested too.
-The whole command is compared with a plain model on generated records, and test/year.py audits the
+The proofs stop at these jobs, which are only tested:
+- Splitting a line into cells, reading an age, and turning the rows' cells into CSV.
+- Reading and writing times. A time band is proved to include the minute that was read, but not that
+  the printed dates are the right ones for it.
+- Reading the options, the ladders' JSON and a width such as `3h`, and checking that the places form a
+  tree.
+- Accepting every valid header and ladder file, and breaking ties between equally blurred descriptions.
+- The wording of the messages, the exit code, and keeping cards out of a message about the ladder file.
+
+Nor is it proved that a run finishes without a panic, and nothing checks what a kept column holds.
+
+The whole command, with its messages, is compared with a plain model on generated records and ladders.
+Those have bands that are weeks wide, cross midnight or don't divide a day. test/year.py audits the
 release of a year's sessions.
