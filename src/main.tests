@@ -84,6 +84,25 @@ test "an unreadable record is withheld, and reported without its cells" with sce
   })
 }
 
+test "a card that a spreadsheet rewrote isn't company for its owner" with scenarios {
+  with_tool(() => {
+    card = each("21004170012345.0", "2.10042E+13")
+    input = """
+      {input_header}21004170012345,30,2027-01-04T09:00,Central
+      {card},30,2027-01-04T09:10,Central
+      """
+    expect run_with(input) == CommandResult {
+      exit_code: 1,
+      stdout: output_header,
+      stderr: """
+        blur-sessions: line 3 is withheld: the card has decimals or an exponent, so export it as text
+        blur-sessions: read 2, released 0, withheld 2
+
+        """,
+    }
+  })
+}
+
 test "nothing is printed if the options, the ladders or the header are wrong" with scenarios {
   with_tool(() => {
     expect run_with("", "-k 1") == refusal("--people must be at least 2 (see --help)")
