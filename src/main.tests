@@ -1,6 +1,7 @@
 // These tests run the real main on a simulated machine.
 import server/scenarios { CommandResult, run_command, start_command, write_file }
 import ./model
+import ./spellings { Number, Spelling }
 
 const example_ladders: [u8] = embed "../example/ladders.json"
 const example_sessions: [u8] = embed "../example/sessions.csv"
@@ -100,6 +101,33 @@ test "a card that a spreadsheet rewrote isn't company for its owner" with scenar
 
         """,
     }
+  })
+}
+
+// Returns how many rows are published for two sessions that differ only in their cards.
+fn rows_for_cards(first: Str, second: Str) -> Int {
+  sessions = [first, second].map(card => "\"{card}\",30,2027-01-04T09:00,Central\n")
+  run_with(input_header + sessions.join("")).stdout.lines().size - 1
+}
+
+test "a visitor who's alone is never published, however their card's number is written" (
+  number: Number,
+  first: Spelling,
+  second: Spelling,
+) with scenarios {
+  with_tool(() => {
+    expect rows_for_cards(number.written(first), number.written(second)) == 0
+  })
+}
+
+test "two visitors with different numbers are company, even if only a last zero differs" (
+  number: Number,
+  other: Number,
+) with scenarios {
+  with_tool(() => {
+    (card, other_card) = (number.digits(), other.digits())
+    expect rows_for_cards(card, card + "0") == 2
+    expect rows_for_cards(card, other_card) == if card == other_card { 0 } else { 2 }
   })
 }
 
