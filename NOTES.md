@@ -25,8 +25,10 @@
 
 ## Other rules
 - Two cards are one person if they differ only in case, leading zeros, or characters other than ASCII
-  letters and digits. A record with no such letter or digit in its card, such as a guest's, is
-  unreadable.
+  letters and digits. A record with no such letter or digit in its card, such as an empty one, is
+  unreadable. A word such as `GUEST` is a card like any other.
+- A record is also unreadable if its card is a number with an exponent, as in `2.10042E+13`, or with
+  only zeros after its last point or comma, as in `2100417.0` or `2,100,000`. `12E34` is an ordinary card.
 - An unreadable record is reported by its line number and reason, counts as read and withheld, and
   takes no room in the window. A blank line isn't a record.
 - A quoted cell can't span lines. Each line is read as a record of its own.

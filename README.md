@@ -42,6 +42,9 @@ The sessions are UTF-8 CSV, from a file or standard input, with one record on ea
 names the columns `card`, `age` (whole years), `start` and `branch`. A start is a local time with no
 zone, such as `2027-01-04T09:02` or `2027-01-04 09:02:30`.
 
+Export the cards as text. A record whose card was rewritten as a number, such as `2100417.0` or
+`2.10042E+13`, is reported and withheld, since its owner could otherwise count as two people.
+
 The ladders are JSON, as in [example/ladders.json](example/ladders.json). Each goes from narrow to
 wide, and nothing is widened past its last rung.
 - `ages`: each rung lists the ages at which its bands begin, from 0. It merges bands of the rung

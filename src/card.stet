@@ -34,3 +34,24 @@ expect Card.parse("a1234") == Card.parse(each("A1234", " a 12-34 ", "00A1234"))
 expect Card.parse("a1234") != Card.parse(each("b1234", "a12340", "a01234", "1234"))
 expect Card.parse("0") is not none
 expect Card.parse(each("", " ", "--")) is none
+
+// Returns whether a spreadsheet or a script seems to have taken the card for a number, and written
+// it as 2100417.0 or 2.10042E+13. That would pass for another person than the same card written
+// plainly.
+//
+// It can't be mended. An exponent often comes with lost digits, and the zeros after a point may be
+// the card's own, as in 2.100.000.
+pub fn is_rewritten_number(text: Str) -> Bool {
+  number = text.trim().lower_ascii().replace(",", ".")
+  if number.has('e') {
+    // Without a point or a plus, as in 12e34, it's an ordinary card in hexadecimal.
+    return number.to_float() is not none and (number.has('.') or number.has('+'))
+  }
+
+  (whole, some(fraction)) = number.cut_last('.') else return false
+  fraction.parse_digits(10) == 0 and not whole.bytes.any(byte => byte.is_letter())
+}
+
+expect is_rewritten_number(each("2100417.0", " 2.100.417,00 ", "2.10042E+13", "2e+06", "2.1E7"))
+expect not is_rewritten_number(each("2100410", "210041.7", "21.004.170", "2100417.", "210041-0"))
+expect not is_rewritten_number(each("12e34", "A21.00", "04.1E.00", "jo.lee+2", ""))

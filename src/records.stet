@@ -2,7 +2,7 @@
 // show a card number, even one that's in the wrong column.
 import csv
 import ./calendar
-import ./card { Card }
+import ./card { Card, is_rewritten_number }
 import ./ladders { Ladders }
 import ./session { Age, Session, Traits }
 
@@ -27,6 +27,7 @@ pub table BadRecord | message: Str {
   not_csv           | "it isn't a line of UTF-8 CSV"
   wrong_cell_count  | "it doesn't have as many cells as the header"
   no_card           | "it has no card number"
+  rewritten_card    | "the card has decimals or an exponent, so export it as text"
   bad_age           | "the age isn't a whole number of years"
   bad_start         | "the start isn't a local time like 2027-01-07T09:05"
   unknown_branch    | "the branch isn't on the ladders"
@@ -86,6 +87,7 @@ pub fn Columns.parse(self, line: [u8], ladders: Ladders) -> Session {
     split_cells(line) is some(cells)
       and cells.size == @count
       and Card.parse(cells[@card]) == result.card
+      and not is_rewritten_number(cells[@card])
       and parse_age(cells[@age].trim()) == result.traits.age
       and calendar.parse(cells[@start].trim()) == result.traits.start
       and ladders.branches.get(cells[@branch].trim()) == result.traits.places
@@ -96,6 +98,7 @@ pub fn Columns.parse(self, line: [u8], ladders: Ladders) -> Session {
   claim if split_cells(line) is some(cells)
       and cells.size == @count
       and Card.parse(cells[@card]) is not none
+      and not is_rewritten_number(cells[@card])
       and parse_age(cells[@age].trim()) is not none
       and calendar.parse(cells[@start].trim()) is not none
       and ladders.branches.has(cells[@branch].trim()) {
@@ -106,6 +109,7 @@ pub fn Columns.parse(self, line: [u8], ladders: Ladders) -> Session {
   if cells.size != @count { fail BadRecord.wrong_cell_count }
 
   card = Card.parse(cells[@card]) else fail BadRecord.no_card
+  if is_rewritten_number(cells[@card]) { fail BadRecord.rewritten_card }
   age = parse_age(cells[@age].trim()) else fail BadRecord.bad_age
   start = calendar.parse(cells[@start].trim()) else fail BadRecord.bad_start
   places = ladders.branches.get(cells[@branch].trim()) else fail BadRecord.unknown_branch

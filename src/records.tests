@@ -53,6 +53,7 @@ test "a record that can't be read says why" {
   expect parsed(concat(["a", [0xff], ",30,2027-01-07T09:05,Central"])) fails BadRecord.not_csv
   expect parsed(each("a1,30", "a1,30,2027-01-07T09:05,Central,")) fails :wrong_cell_count
   expect parsed(",30,2027-01-07T09:05,Central") fails :no_card
+  expect parsed("2100417.0,30,2027-01-07T09:05,Central") fails :rewritten_card
   expect parsed("a1,30,09:05,Central") fails :bad_start
   expect parsed("a1,30,2027-01-07T09:05,{each("", "City", "central")}") fails :unknown_branch
 
