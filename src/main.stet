@@ -43,7 +43,11 @@ fn report_counts(read: Size, released: Size, withheld: Size) {
   warn("read {read}, released {released}, withheld {withheld}")
 }
 
-fn publish_header(keep: [Text]) { io.write_stdout(release.header(keep)) }
+fn publish_header(keep: [Text]) {
+  claim if succeeds { io.printed() == release.header(keep).bytes }
+
+  io.write_stdout(release.header(keep))
+}
 
 fn publish(group: Group) {
   claim if succeeds { io.printed() == release.rows(group).bytes }
@@ -78,6 +82,10 @@ fn blur(options: Options) -> Bool {
 
   // Nobody is published among fewer people than the command line asked for.
   claim before publish(group) { people_in(group.sessions) >= options.people }
+
+  // The header is printed once, before any group, and takes nothing from the input.
+  claim before publish_header(keep) { keep == options.keep and publish never called }
+  claim if succeeds { publish_header.calls.size == 1 }
 
   // Each line is read by the columns of the first, and keeps only those that were asked for.
   claim before Columns.from_header(names, keep) {
