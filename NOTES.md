@@ -4,6 +4,21 @@
 - **Which columns may be published besides age, start and branch?** The spec names no others, and an
   unblurred one, such as an end time, can give a visitor away. So the rest are dropped unless the
   operator names them with `--keep`, and the rules below don't cover what a kept column reveals.
+  A card number in one, as in a note that says "renewed card 2100417", is published. Withholding records
+  whose kept cells hold their card would catch some of those, and wrongly hit card 30 with 30 minutes.
+- **Is a card such as `GUEST`, `N/A`, `NULL` or `0` a person?** Each counts as one, so a visitor who
+  also sits down as `GUEST` is their own company. The library could name its placeholders, or the form
+  of a real card, and the rest would be withheld. A form would also catch a file that's cut short in
+  the middle of its last card, which now counts as another person.
+- **Should a card such as `2100417.0` be read as 2100417?** It's withheld, even if the whole file is
+  written that way, because the zeros may be the card's own. It could be read if no real card has a point.
+- **Is there a highest age?** There's none, so 999 for "unknown", or a year of birth, is published in
+  the oldest band. With a limit, those records would be withheld.
+- **May a quoted cell span lines?** It can't, since a stray quote would swallow the records after it.
+  So a record with a line break in a note is withheld and counted as two or more, with exit code 1, and
+  a line of the note that looks like a whole record is read as one.
+- **Does the window have to hold a whole year?** The spec calls it limited, so each search goes through
+  all of it, and a year in one window takes minutes. An index by time would make that quicker.
 - **May groups go out in the order that they form?** The spec describes a filter, so they do. But
   when the input is in time order, a group's position hints at when its oldest session began, even
   if its band is a day wide. README.md tells the operator to sort the rows before publishing.

@@ -32,7 +32,8 @@ fewest steps up the ladders that enough people in the window share. Every record
 goes out with it. If there's no such description, the oldest is withheld.
 
 Give the records in time order, with a window that holds about one of your widest time bands. The
-work grows with the window: 292,000 records took 2 seconds with the default, and 10 with 10,000.
+work grows with the window: 292,000 records took 2 seconds with the default, 10 with 10,000, and 10
+minutes with all of them in it. So sort a file that's out of order, and don't widen the window for it.
 
 The exit code is 0 for success, and 1 if the release is complete but some records were unreadable and
 so withheld. It's 2 if the options, the ladders or the header are wrong, or reading or writing failed.
@@ -54,14 +55,16 @@ wide, and nothing is widened past its last rung.
 
 ## Before you publish
 - A kept column isn't blurred. Keep a category such as the activity, and never a name or an end time.
-  Even a category reveals something if everyone in a group has the same one.
+  Even a category reveals something if everyone in a group has the same one. A card number in a kept
+  column is published too.
 - Groups come out in the order that they form, which hints at when their sessions began. Sort them:
 
       blur-sessions -l example/ladders.json -k 3 example/sessions.csv > groups.csv
       (head -n 1 groups.csv; tail -n +2 groups.csv | sort) > release.csv
 
 - Publish the same records only once. Two releases with different settings can be compared.
-- A person is a card. Someone who has two cards counts as two people.
+- A person is a card. Someone who has two cards counts as two people. A placeholder such as `GUEST` or
+  `NULL` counts as a person too, so empty those cells, and their records will be withheld.
 
 ## What's proved, and what's tested
 Proved, for any input, and for the options and ladders as they were read:
@@ -80,24 +83,28 @@ Proved, for any input, and for the options and ladders as they were read:
   `withheld` is the rest.
 - A session's card, age, start, branch and kept cells each come from the one column with that name, and
   those four columns are never kept. A record is unreadable only if it isn't CSV, has the wrong number
-  of cells, or one of those four can't be read.
+  of cells, one of those four can't be read, or its card looks like a rewritten number.
 - A group has a row for each session, with the description and that session's kept cells. `age_from`
   and `age_to` are the band's first and last ages. Nothing else about the sessions affects those rows,
   not even the order in which they came.
-- A refused header's message names only a required column or one from `--keep`.
+- The release's header is printed once, before any group, and takes nothing from the input. A message
+  that refuses the input's header names only a required column or one from `--keep`.
 
-The compiler checks that only the header, groups and the help are printed, that a record is reported
-only by its line number and a fixed reason, and that a parsed card can't be printed. At run time, the
-program can read only standard input and the two files that you name.
+The compiler checks that only the header, groups and the help are printed, that an unreadable record
+is reported only by a line number and a fixed reason, and that a parsed card can't be printed. At run
+time, the program can read only standard input and the two files that you name.
 
 The proofs stop at these jobs, which are only tested:
 - Splitting a line into cells, reading an age, and turning the rows' cells into CSV.
+- Recognizing a card that was rewritten as a number. The proofs count cards, so they can't tell when
+  one visitor has two.
 - Reading and writing times. A time band is proved to include the minute that was read, but not that
   the printed dates are the right ones for it.
 - Reading the options, the ladders' JSON and a width such as `3h`, and checking that the places form a
   tree.
 - Accepting every valid header and ladder file, and breaking ties between equally blurred descriptions.
-- The wording of the messages, the exit code, and keeping cards out of a message about the ladder file.
+- The wording of the messages, the exit code, and keeping cards out of any other message that ends the
+  run, such as one about the ladder file.
 
 Nor is it proved that a run finishes without a panic, and nothing checks what a kept column holds.
 
