@@ -131,6 +131,63 @@ test "two visitors with different numbers are company, even if only a last zero 
   })
 }
 
+// Runs on short ladders. The records follow the usual header, with any `more_columns` at its end.
+fn run_in_town(records: Str, options: Str = "", more_columns: Str = "") -> CommandResult {
+  write_file(
+    "ladders.json",
+    `{"ages": [[0, 18, 65], [0]], "starts": ["1h", "1d"], "branches": [["Oak", "City"], ["Elm", "City"]]}`,
+  )
+  run_with("{input_header.trim()}{more_columns}\n{records}\n", "-k 2 {options}")
+}
+
+// Returns what's reported when these lines are unreadable for one reason.
+fn report_of(lines: [Int], reason: Str, counts: Str) -> Text {
+  messages = lines.map(line => "line {line} is withheld: {reason}") + [counts]
+  messages.map(message => "blur-sessions: {message}\n").join("")
+}
+
+const adults_at_oak = "18,64,2027-01-04T09:00,2027-01-04T10:00,Oak"
+const placeholder_reason = "the card is a placeholder"
+
+test "a visitor who also sits down as GUEST isn't their own company" with scenarios {
+  with_tool(() => {
+    records = """
+      2100417,34,2027-01-04T09:02,Oak
+      GUEST,34,2027-01-04T09:40,Oak
+      """
+    expect run_in_town(records) == CommandResult {
+      exit_code: 1,
+      stdout: output_header,
+      stderr: report_of([3], placeholder_reason, "read 2, released 0, withheld 2"),
+    }
+  })
+}
+
+test "a placeholder matches a whole card, however it's spelled" with scenarios {
+  with_tool(() => {
+    records = """
+      2100417,34,2027-01-04T09:02,Oak
+      n/a,30,2027-01-04T09:03,Oak
+      Null,30,2027-01-04T09:04,Oak
+      000,30,2027-01-04T09:05,Oak
+      visitor,30,2027-01-04T09:06,Oak
+      NaN,30,2027-01-04T09:07,Oak
+      None,30,2027-01-04T09:08,Oak
+      0-unknown,30,2027-01-04T09:09,Oak
+      GUEST7,41,2027-01-04T09:10,Oak
+      """
+    expect run_in_town(records) == CommandResult {
+      exit_code: 1,
+      stdout: output_header + "{adults_at_oak}\n".repeat(2),
+      stderr: report_of(
+        [3, 4, 5, 6, 7, 8, 9],
+        placeholder_reason,
+        "read 9, released 2, withheld 7",
+      ),
+    }
+  })
+}
+
 test "nothing is printed if the options, the ladders or the header are wrong" with scenarios {
   with_tool(() => {
     expect run_with("", "-k 1") == refusal("--people must be at least 2 (see --help)")
