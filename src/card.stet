@@ -35,6 +35,14 @@ expect Card.parse("a1234") != Card.parse(each("b1234", "a12340", "a01234", "1234
 expect Card.parse("0") is not none
 expect Card.parse(each("", " ", "--")) is none
 
+// What gets typed when there's no card. Whoever it stands for may be in the same group under their
+// own card, so it can't count as a person.
+const placeholders: List<Text> = ["GUEST", "VISITOR", "N/A", "NaN", "NULL", "NONE", "UNKNOWN", "0"]
+
+pub spec fn Card.is_placeholder(self) -> Bool {
+  any text in placeholders { Card.parse(text) == self }
+}
+
 // Returns whether a spreadsheet or a script seems to have taken the card for a number, and written
 // it as 2100417.0 or 2.10042E+13. That would pass for another person than the same card written
 // plainly.

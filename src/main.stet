@@ -83,6 +83,11 @@ fn blur(options: Options) -> Bool {
   // Nobody is published among fewer people than the command line asked for.
   claim before publish(group) { people_in(group.sessions) >= options.people }
 
+  // None of those people is a placeholder.
+  claim before publish(group) {
+    every session in group.sessions { not session.card.is_placeholder() }
+  }
+
   // The header is printed once, before any group, and takes nothing from the input.
   claim before publish_header(keep) { keep == options.keep and publish never called }
   claim if succeeds { publish_header.calls.size == 1 }
@@ -154,6 +159,7 @@ fn blur(options: Options) -> Bool {
     invariant window.read == records_so_far()
     invariant window.released == sessions_in_groups()
     invariant publish.calls.size == groups_formed()
+    invariant every held in window.held { not held.card.is_placeholder() }
 
     line_number += 1
     if line.trim().is_empty() { continue }
@@ -171,6 +177,7 @@ fn blur(options: Options) -> Bool {
     invariant window.read == records_so_far()
     invariant window.released == sessions_in_groups()
     invariant publish.calls.size == groups_formed()
+    invariant every held in window.held { not held.card.is_placeholder() }
 
     if window.settle_oldest() is some(group) { publish(group) }
   }

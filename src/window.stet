@@ -9,7 +9,7 @@ pub type Window {
   ladders: Ladders,
   min_people: People,
   capacity: Capacity,
-  held: List<Session> = [],  // The oldest is first.
+  pub readonly held: List<Session> = [],  // The oldest is first.
   pub readonly read: Size = 0,
   pub readonly released: Size = 0,
   pub readonly withheld: Size = 0,
