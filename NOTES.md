@@ -6,10 +6,6 @@
   operator names them with `--keep`, and the rules below don't cover what a kept column reveals.
   A card number in one, as in a note that says "renewed card 2100417", is published. Withholding records
   whose kept cells hold their card would catch some of those, and wrongly hit card 30 with 30 minutes.
-- **Is a card such as `GUEST`, `N/A`, `NULL` or `0` a person?** Each counts as one, so a visitor who
-  also sits down as `GUEST` is their own company. The library could name its placeholders, or the form
-  of a real card, and the rest would be withheld. A form would also catch a file that's cut short in
-  the middle of its last card, which now counts as another person.
 - **Should a card such as `2100417.0` be read as 2100417?** It's withheld, even if the whole file is
   written that way, because the zeros may be the card's own. It could be read if no real card has a point.
 - **Is there a highest age?** There's none, so 999 for "unknown", or a year of birth, is published in
@@ -30,7 +26,7 @@
 
 ## Rules that must always hold
 1. Nobody is published in a group of fewer different people than were asked for, however many
-   sessions one person had.
+   sessions one person had. A placeholder never counts toward them, however it's spelled.
 2. A published age band, time band and place always include the session's true ones.
 3. Every record that's read is released once or withheld, and the counts add up.
 4. No card number is ever printed, not even in an error message.
@@ -41,7 +37,9 @@
 ## Other rules
 - Two cards are one person if they differ only in case, leading zeros, or characters other than ASCII
   letters and digits. A record with no such letter or digit in its card, such as an empty one, is
-  unreadable. A word such as `GUEST` is a card like any other.
+  unreadable.
+- A placeholder matches a whole card by that same rule, so `n/a` and `000` are placeholders, and
+  `GUEST7` is an ordinary card.
 - A record is also unreadable if its card is a number with an exponent, as in `2.10042E+13`, or with
   only zeros after its last point or comma, as in `2100417.0` or `2,100,000`. `12E34` is an ordinary card.
 - An unreadable record is reported by its line number and reason, counts as read and withheld, and

@@ -46,6 +46,9 @@ zone, such as `2027-01-04T09:02` or `2027-01-04 09:02:30`.
 Export the cards as text. A record whose card was rewritten as a number, such as `2100417.0` or
 `2.10042E+13`, is reported and withheld, since its owner could otherwise count as two people.
 
+A placeholder isn't a person, so a record whose card is `GUEST`, `VISITOR`, `N/A`, `NaN`, `NULL`, `NONE`,
+`UNKNOWN` or `0` is reported and withheld too.
+
 The ladders are JSON, as in [example/ladders.json](example/ladders.json). Each goes from narrow to
 wide, and nothing is widened past its last rung.
 - `ages`: each rung lists the ages at which its bands begin, from 0. It merges bands of the rung
@@ -63,14 +66,14 @@ wide, and nothing is widened past its last rung.
       (head -n 1 groups.csv; tail -n +2 groups.csv | sort) > release.csv
 
 - Publish the same records only once. Two releases with different settings can be compared.
-- A person is a card. Someone who has two cards counts as two people. A placeholder such as `GUEST` or
-  `NULL` counts as a person too, so empty those cells, and their records will be withheld.
+- A person is a card. Someone who has two cards counts as two people.
 
 ## What's proved, and what's tested
 Proved, for any input, and for the options and ladders as they were read:
 - Every published group has at least `--people` different cards, however many sessions each had. Two
   spellings are one card just when they differ only in case, leading zeros, or characters other than
   ASCII letters and digits.
+- No published session has a placeholder for its card, however it's spelled.
 - A group's age band, time band and place include those of each of its sessions. They're made of one
   rung from each of the oldest session's ladders, and each band is exactly the one that its rung gives.
 - A session is settled only when the window is full or the input has ended. It's then released if any
@@ -83,7 +86,8 @@ Proved, for any input, and for the options and ladders as they were read:
   `withheld` is the rest.
 - A session's card, age, start, branch and kept cells each come from the one column with that name, and
   those four columns are never kept. A record is unreadable only if it isn't CSV, has the wrong number
-  of cells, one of those four can't be read, or its card looks like a rewritten number.
+  of cells, one of those four can't be read, or its card is a placeholder or looks like a rewritten
+  number.
 - A group has a row for each session, with the description and that session's kept cells. `age_from`
   and `age_to` are the band's first and last ages. Nothing else about the sessions affects those rows,
   not even the order in which they came.

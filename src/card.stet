@@ -43,6 +43,12 @@ pub spec fn Card.is_placeholder(self) -> Bool {
   any text in placeholders { Card.parse(text) == self }
 }
 
+pub fn placeholder_cards() -> Set<Card> {
+  claim every card: Card { result.has(card) == card.is_placeholder() }
+
+  Set.of(placeholders.filter_map(text => Card.parse(text)))
+}
+
 // Returns whether a spreadsheet or a script seems to have taken the card for a number, and written
 // it as 2100417.0 or 2.10042E+13. That would pass for another person than the same card written
 // plainly.

@@ -4,6 +4,7 @@
 import cli
 import io
 import system
+import ./card { Card, placeholder_cards }
 import ./group { Group, People, people_in }
 import ./ladder_file { InvalidLadders }
 import ./records { BadHeader, BadRecord, Columns }
@@ -100,11 +101,12 @@ fn blur(options: Options) -> Bool {
       and keep == options.keep
   }
 
-  claim before Columns.parse(_, text, ladders) {
+  claim before Columns.parse(_, text, ladders, placeholders) {
     last io.Reader.read_line returned some(latest)
       and latest == text
       and last ladder_file.parse returned given
       and identical(ladders, given)
+      and every card: Card { placeholders.has(card) == card.is_placeholder() }
   }
 
   // There's one window, with the settings that were given, and it gets every readable record.
@@ -150,6 +152,7 @@ fn blur(options: Options) -> Bool {
   columns = Columns.from_header(header, options.keep)
   publish_header(options.keep)
 
+  placeholders = placeholder_cards()
   var window = Window.new(ladders, options.people, options.window)
   var line_number = 1, is_all_readable = true
   while input.read_line() is some(line) {
@@ -163,7 +166,7 @@ fn blur(options: Options) -> Bool {
 
     line_number += 1
     if line.trim().is_empty() { continue }
-    session = columns.parse(line, ladders) catch BadRecord(problem) {
+    session = columns.parse(line, ladders, placeholders) catch BadRecord(problem) {
       report_unreadable(line_number, problem)
       window.withhold_unreadable()
       is_all_readable = false

@@ -274,13 +274,12 @@ fn expect_model(library: model.Library, visits: [model.Visit], people: Int, wind
   expected = library.outcome(visits, people, window)
   unreadable = expected.unreadable_lines
   counts = "read {visits.size}, released {expected.rows.size}, withheld {expected.withheld + unreadable.size}"
-  messages = unreadable.map(line => "line {line} is withheld: it has no card number") + [counts]
 
   write_file("ladders.json", library.ladder_file())
   expect run_with(library.input(visits), "-k {people} -w {window} --keep number") == CommandResult {
     exit_code: if unreadable.is_empty() { 0 } else { 1 },
     stdout: "{output_header.trim()},number\n" + expected.rows.map(row => "{row}\n").join(""),
-    stderr: messages.map(message => "blur-sessions: {message}\n").join(""),
+    stderr: report_of(unreadable, library.flaw.reason, counts),
   }
 }
 

@@ -12,6 +12,12 @@ pub table Visitor | card: Str | person: Int {
   guest           | ""        | 0
 }
 
+// What's wrong with a guest's records, all of which are unreadable.
+pub table Flaw | card: Str | reason: Str {
+  no_card      | ""        | "it has no card number"
+  placeholder  | "0 n/a"   | "the card is a placeholder"
+}
+
 pub table Age | years: Int {
   child       | 12
   teen        | 17
@@ -86,6 +92,7 @@ pub data Library {
   tree: Tree = :uneven,
   day: Day = :monday,
   offsets: [Offset; 3] = [:nine, :almost_ten, :ten],
+  flaw: Flaw = :no_card,
 }
 
 pub data Outcome { rows: List<Text> = [], withheld: Int = 0, unreadable_lines: List<Int> = [] }
@@ -137,7 +144,8 @@ pub fn Library.input(self, visits: [Visit]) -> Text {
   for number, visit in visits {
     start = time.format(@moment(visit.start))
     branch = visit.branch.name.upper_ascii()
-    text.add("{visit.visitor.card},{visit.age.years},{start[..19]},{branch},{number}\n")
+    card = if visit.visitor is :guest { @flaw.card } else { visit.visitor.card }
+    text.add("{card},{visit.age.years},{start[..19]},{branch},{number}\n")
   }
 
   text

@@ -28,6 +28,7 @@ pub table BadRecord | message: Str {
   wrong_cell_count  | "it doesn't have as many cells as the header"
   no_card           | "it has no card number"
   rewritten_card    | "the card has decimals or an exponent, so export it as text"
+  placeholder_card  | "the card is a placeholder"
   bad_age           | "the age isn't a whole number of years"
   bad_start         | "the start isn't a local time like 2027-01-07T09:05"
   unknown_branch    | "the branch isn't on the ladders"
@@ -81,13 +82,14 @@ pub fn Columns.from_header(line: [u8], keep: [Text] = []) -> Columns {
   Columns { count: names.size, card, age, start, branch, kept }
 }
 
-pub fn Columns.parse(self, line: [u8], ladders: Ladders) -> Session {
+pub fn Columns.parse(self, line: [u8], ladders: Ladders, placeholders: Set<Card>) -> Session {
   // Each part of the session comes from its own cell, so no kept cell is the card's.
   claim if succeeds {
     split_cells(line) is some(cells)
       and cells.size == @count
       and Card.parse(cells[@card]) == result.card
       and not is_rewritten_number(cells[@card])
+      and not placeholders.has(result.card)
       and parse_age(cells[@age].trim()) == result.traits.age
       and calendar.parse(cells[@start].trim()) == result.traits.start
       and ladders.branches.get(cells[@branch].trim()) == result.traits.places
@@ -97,8 +99,9 @@ pub fn Columns.parse(self, line: [u8], ladders: Ladders) -> Session {
   // A record is refused only if one of those can't be read.
   claim if split_cells(line) is some(cells)
       and cells.size == @count
-      and Card.parse(cells[@card]) is not none
+      and Card.parse(cells[@card]) is some(card)
       and not is_rewritten_number(cells[@card])
+      and not placeholders.has(card)
       and parse_age(cells[@age].trim()) is not none
       and calendar.parse(cells[@start].trim()) is not none
       and ladders.branches.has(cells[@branch].trim()) {
@@ -110,6 +113,7 @@ pub fn Columns.parse(self, line: [u8], ladders: Ladders) -> Session {
 
   card = Card.parse(cells[@card]) else fail BadRecord.no_card
   if is_rewritten_number(cells[@card]) { fail BadRecord.rewritten_card }
+  if placeholders.has(card) { fail BadRecord.placeholder_card }
   age = parse_age(cells[@age].trim()) else fail BadRecord.bad_age
   start = calendar.parse(cells[@start].trim()) else fail BadRecord.bad_start
   places = ladders.branches.get(cells[@branch].trim()) else fail BadRecord.unknown_branch

@@ -1,8 +1,9 @@
 import random
+import ./card { placeholder_cards }
 import ./samples { sample_ladders, visit }
 
 fn parsed(line: [u8], header: Str = "card,age,start,branch") -> Session {
-  Columns.from_header(header).parse(line, sample_ladders())
+  Columns.from_header(header).parse(line, sample_ladders(), placeholder_cards())
 }
 
 expect parsed("a1,30,0001-01-01T01:05,Harbor") == visit("a1", 30, 65, "Harbor")
@@ -35,8 +36,11 @@ test "whatever a cell holds, and wherever its column is, it stays in that column
   rng.shuffle(edit columns)
 
   header = Columns.from_header(quoted(columns.map(column => column.0)), ["use", "note"])
-  expect header.parse(quoted(columns.map(column => column.1)), sample_ladders())
-    == Session { ..visit("a1", 30, 65, "Harbor"), kept: ["web", note] }
+  expect header.parse(
+    quoted(columns.map(column => column.1)),
+    sample_ladders(),
+    placeholder_cards(),
+  ) == Session { ..visit("a1", 30, 65, "Harbor"), kept: ["web", note] }
 }
 
 test "a header needs each column once" {
@@ -54,6 +58,7 @@ test "a record that can't be read says why" {
   expect parsed(each("a1,30", "a1,30,2027-01-07T09:05,Central,")) fails :wrong_cell_count
   expect parsed(",30,2027-01-07T09:05,Central") fails :no_card
   expect parsed("2100417.0,30,2027-01-07T09:05,Central") fails :rewritten_card
+  expect parsed("N/A,30,2027-01-07T09:05,Central") fails :placeholder_card
   expect parsed("a1,30,09:05,Central") fails :bad_start
   expect parsed("a1,30,2027-01-07T09:05,{each("", "City", "central")}") fails :unknown_branch
 
