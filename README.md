@@ -26,6 +26,7 @@ people. The only teenager was withheld. The counts go to standard error.
 | `-k`, `--people N` | The fewest different people in a group, at least 2. Required. |
 | `-w`, `--window N` | The most records to hold, 1000 by default. |
 | `--keep COLUMN` | Another column to publish, unblurred. It can be repeated. All others are dropped. |
+| `--not-a-card TEXT` | A placeholder of your own, such as `9999999`. It needs an ASCII letter or digit, and can be repeated. |
 
 When the window is full, and at the end of the input, the oldest record gets the description with the
 fewest steps up the ladders that enough people in the window share. Every record there that shares it
@@ -47,7 +48,7 @@ Export the cards as text. A record whose card was rewritten as a number, such as
 `2.10042E+13`, is reported and withheld, since its owner could otherwise count as two people.
 
 A placeholder isn't a person, so a record whose card is `GUEST`, `VISITOR`, `N/A`, `NaN`, `NULL`, `NONE`,
-`UNKNOWN` or `0` is reported and withheld too.
+`UNKNOWN` or `0` is reported and withheld too. Add your library's own with `--not-a-card`.
 
 The ladders are JSON, as in [example/ladders.json](example/ladders.json). Each goes from narrow to
 wide, and nothing is widened past its last rung.
@@ -66,14 +67,16 @@ wide, and nothing is widened past its last rung.
       (head -n 1 groups.csv; tail -n +2 groups.csv | sort) > release.csv
 
 - Publish the same records only once. Two releases with different settings can be compared.
-- A person is a card. Someone who has two cards counts as two people.
+- A person is a card. Someone who has two cards counts as two people. A placeholder of your own
+  counts as a person too, unless you name it with `--not-a-card`.
 
 ## What's proved, and what's tested
 Proved, for any input, and for the options and ladders as they were read:
 - Every published group has at least `--people` different cards, however many sessions each had. Two
   spellings are one card just when they differ only in case, leading zeros, or characters other than
   ASCII letters and digits.
-- No published session has a placeholder for its card, however it's spelled.
+- No published session has a placeholder for its card, however it's spelled. That covers the eight
+  above and each `--not-a-card`.
 - A group's age band, time band and place include those of each of its sessions. They're made of one
   rung from each of the oldest session's ladders, and each band is exactly the one that its rung gives.
 - A session is settled only when the window is full or the input has ended. It's then released if any

@@ -37,16 +37,21 @@ expect Card.parse(each("", " ", "--")) is none
 
 // What gets typed when there's no card. Whoever it stands for may be in the same group under their
 // own card, so it can't count as a person.
-const placeholders: List<Text> = ["GUEST", "VISITOR", "N/A", "NaN", "NULL", "NONE", "UNKNOWN", "0"]
+pub type Placeholder = Text where Card.parse(it) is not none, "needs an ASCII letter or digit"
 
-pub spec fn Card.is_placeholder(self) -> Bool {
-  any text in placeholders { Card.parse(text) == self }
+const usual_placeholders: List<Text> = [
+  "GUEST", "VISITOR", "N/A", "NaN", "NULL", "NONE", "UNKNOWN", "0",
+]
+
+// `own` has those that the library adds.
+pub spec fn Card.is_placeholder(self, own: [Placeholder]) -> Bool {
+  any text in usual_placeholders + own { Card.parse(text) == self }
 }
 
-pub fn placeholder_cards() -> Set<Card> {
-  claim every card: Card { result.has(card) == card.is_placeholder() }
+pub fn placeholder_cards(own: [Placeholder] = []) -> Set<Card> {
+  claim every card: Card { result.has(card) == card.is_placeholder(own) }
 
-  Set.of(placeholders.filter_map(text => Card.parse(text)))
+  Set.of((usual_placeholders + own).filter_map(text => Card.parse(text)))
 }
 
 // Returns whether a spreadsheet or a script seems to have taken the card for a number, and written

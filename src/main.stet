@@ -1,10 +1,11 @@
-// blur-sessions --ladders FILE --people N [--window N] [--keep COLUMN]... [SESSIONS]
+// blur-sessions --ladders FILE --people N [--window N] [--keep COLUMN]... [--not-a-card TEXT]...
+//   [SESSIONS]
 //
 // Prints the release on standard output, and the counts and any problems on standard error.
 import cli
 import io
 import system
-import ./card { Card, placeholder_cards }
+import ./card { Card, Placeholder, placeholder_cards }
 import ./group { Group, People, people_in }
 import ./ladder_file { InvalidLadders }
 import ./records { BadHeader, BadRecord, Columns }
@@ -14,10 +15,11 @@ import ./window { Capacity, Window }
 // Releases computer session records in look-alike groups, and withholds those that find no company.
 data Options {
   sessions: cli.FileOrDash?,  // CSV with the columns card, age, start and branch (default: stdin)
-  ladders: cli.File,          // JSON that says how ages, start times and branches widen
-  people: People,             // the fewest different people in a released group
-  window: Capacity = 1000,    // the most records to hold while looking for company
-  keep: List<Text>,           // another column to publish, which isn't blurred
+  ladders: cli.File,  // JSON that says how ages, start times and branches widen
+  people: People,  // the fewest different people in a released group
+  window: Capacity = 1000,  // the most records to hold while looking for company
+  keep: List<Text>,  // another column to publish, which isn't blurred
+  not_a_card: List<Placeholder>,  // another placeholder like GUEST, whose records are withheld
 }
   where people <= window, "--window is too small to hold --people",
     not release.repeats_a_column(keep), "--keep would publish two columns with one name"
@@ -27,7 +29,8 @@ Options is cli.Cli {
   ladders as "-l --ladders FILE",
   people as "-k --people N",
   window as "-w --window N",
-  keep as "--keep COLUMN"
+  keep as "--keep COLUMN",
+  not_a_card as "--not-a-card TEXT"
 }
 
 // Apart from the help, all that's printed is the header and the rows of groups.
@@ -86,7 +89,7 @@ fn blur(options: Options) -> Bool {
 
   // None of those people is a placeholder.
   claim before publish(group) {
-    every session in group.sessions { not session.card.is_placeholder() }
+    every session in group.sessions { not session.card.is_placeholder(options.not_a_card) }
   }
 
   // The header is printed once, before any group, and takes nothing from the input.
@@ -106,7 +109,9 @@ fn blur(options: Options) -> Bool {
       and latest == text
       and last ladder_file.parse returned given
       and identical(ladders, given)
-      and every card: Card { placeholders.has(card) == card.is_placeholder() }
+      and every card: Card {
+        placeholders.has(card) == card.is_placeholder(options.not_a_card)
+      }
   }
 
   // There's one window, with the settings that were given, and it gets every readable record.
@@ -152,7 +157,7 @@ fn blur(options: Options) -> Bool {
   columns = Columns.from_header(header, options.keep)
   publish_header(options.keep)
 
-  placeholders = placeholder_cards()
+  placeholders = placeholder_cards(options.not_a_card)
   var window = Window.new(ladders, options.people, options.window)
   var line_number = 1, is_all_readable = true
   while input.read_line() is some(line) {
@@ -162,7 +167,7 @@ fn blur(options: Options) -> Bool {
     invariant window.read == records_so_far()
     invariant window.released == sessions_in_groups()
     invariant publish.calls.size == groups_formed()
-    invariant every held in window.held { not held.card.is_placeholder() }
+    invariant every held in window.held { not held.card.is_placeholder(options.not_a_card) }
 
     line_number += 1
     if line.trim().is_empty() { continue }
@@ -180,7 +185,7 @@ fn blur(options: Options) -> Bool {
     invariant window.read == records_so_far()
     invariant window.released == sessions_in_groups()
     invariant publish.calls.size == groups_formed()
-    invariant every held in window.held { not held.card.is_placeholder() }
+    invariant every held in window.held { not held.card.is_placeholder(options.not_a_card) }
 
     if window.settle_oldest() is some(group) { publish(group) }
   }

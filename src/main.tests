@@ -188,6 +188,31 @@ test "a placeholder matches a whole card, however it's spelled" with scenarios {
   })
 }
 
+test "a library can add placeholders of its own" with scenarios {
+  with_tool(() => {
+    records = """
+      2100417,34,2027-01-04T09:02,Oak
+      0999-9999,30,2027-01-04T09:03,Oak
+      Staff,30,2027-01-04T09:04,Oak
+      99999990,70,2027-01-04T09:05,Oak
+      """
+    expect run_in_town(records, "--not-a-card 9999999 --not-a-card STAFF") == CommandResult {
+      exit_code: 1,
+      stdout: output_header + "0,,2027-01-04T09:00,2027-01-04T10:00,Oak\n".repeat(2),
+      stderr: report_of([3, 4], placeholder_reason, "read 4, released 2, withheld 2"),
+    }
+  })
+}
+
+test "a library's own placeholder needs an ASCII letter or digit" with scenarios {
+  with_tool(() => {
+    for texts in ["?", "''", "é", "STAFF --not-a-card ' '"] {
+      expect run_with(input_header + pair, "-k 2 --not-a-card {texts}")
+        == refusal("--not-a-card: needs an ASCII letter or digit (see --help)")
+    }
+  })
+}
+
 test "nothing is printed if the options, the ladders or the header are wrong" with scenarios {
   with_tool(() => {
     expect run_with("", "-k 1") == refusal("--people must be at least 2 (see --help)")
@@ -276,7 +301,8 @@ fn expect_model(library: model.Library, visits: [model.Visit], people: Int, wind
   counts = "read {visits.size}, released {expected.rows.size}, withheld {expected.withheld + unreadable.size}"
 
   write_file("ladders.json", library.ladder_file())
-  expect run_with(library.input(visits), "-k {people} -w {window} --keep number") == CommandResult {
+  options = "-k {people} -w {window} --keep number --not-a-card STAFF"
+  expect run_with(library.input(visits), options) == CommandResult {
     exit_code: if unreadable.is_empty() { 0 } else { 1 },
     stdout: "{output_header.trim()},number\n" + expected.rows.map(row => "{row}\n").join(""),
     stderr: report_of(unreadable, library.flaw.reason, counts),

@@ -13,9 +13,10 @@ pub table Visitor | card: Str | person: Int {
 }
 
 // What's wrong with a guest's records, all of which are unreadable.
-pub table Flaw | card: Str | reason: Str {
-  no_card      | ""        | "it has no card number"
-  placeholder  | "0 n/a"   | "the card is a placeholder"
+pub table Flaw    | card: Str | reason: Str {
+  no_card         | ""        | "it has no card number"
+  placeholder     | "0 n/a"   | "the card is a placeholder"
+  own_placeholder | "Staff"   | "the card is a placeholder"
 }
 
 pub table Age | years: Int {
