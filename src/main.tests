@@ -213,6 +213,52 @@ test "a library's own placeholder needs an ASCII letter or digit" with scenarios
   })
 }
 
+const kept_card_reason = "a kept cell holds its card number"
+
+test "a record is withheld if a kept cell holds its card" with scenarios {
+  with_tool(() => {
+    records = """
+      2100417,34,2027-01-04T09:02,Oak,renewed card 2100417
+      2100982,29,2027-01-04T09:11,Oak,web
+      2100355,31,2027-01-04T09:24,Oak,printing
+      """
+    expect run_in_town(records, "--keep note", ",note") == CommandResult {
+      exit_code: 1,
+      stdout: "{output_header.trim()},note\n{adults_at_oak},printing\n{adults_at_oak},web\n",
+      stderr: report_of([2], kept_card_reason, "read 3, released 2, withheld 1"),
+    }
+  })
+}
+
+test "a card is found in any kept cell, however it's spelled there" with scenarios {
+  with_tool(() => {
+    records = """
+      00A21004,34,2027-01-04T09:02,Oak,web,lost a-21 0045
+      2100982,29,2027-01-04T09:11,Oak,web,
+      """
+    expect run_in_town(records, "--keep use --keep note", ",use,note") == CommandResult {
+      exit_code: 1,
+      stdout: "{output_header.trim()},use,note\n",
+      stderr: report_of([2], kept_card_reason, "read 2, released 0, withheld 2"),
+    }
+  })
+}
+
+test "a short card isn't looked for, and a column that isn't kept doesn't matter" with scenarios {
+  with_tool(() => {
+    records = """
+      30,34,2027-01-04T09:02,Oak,30,
+      0012345,29,2027-01-04T09:11,Oak,12345,
+      2100417,31,2027-01-04T09:24,Oak,15,renewed card 2100417
+      """
+    rows = ["12345", "15", "30"].map(minutes => "{adults_at_oak},{minutes}\n")
+    expect run_in_town(records, "--keep minutes", ",minutes,note") == CommandResult {
+      stdout: "{output_header.trim()},minutes\n" + rows.join(""),
+      stderr: "blur-sessions: read 3, released 3, withheld 0\n",
+    }
+  })
+}
+
 test "nothing is printed if the options, the ladders or the header are wrong" with scenarios {
   with_tool(() => {
     expect run_with("", "-k 1") == refusal("--people must be at least 2 (see --help)")
