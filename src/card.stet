@@ -10,6 +10,10 @@ spec fn lowercase_symbols(text: Str) -> [u8] {
     .map(byte => byte.lower_ascii())
 }
 
+fn letters_and_digits(text: Str) -> List<u8> {
+  text.bytes.filter(byte => byte.is_digit() or byte.is_letter())
+}
+
 // Returns none if the text has no ASCII letter or digit, since nothing then says who the visitor
 // is.
 //
@@ -25,7 +29,7 @@ pub fn Card.parse(text: Str) -> Card? {
       and spelling == repeated_byte('0', spelling.size - card.key.size) + card.key
   }
 
-  symbols = text.bytes.filter(byte => byte.is_digit() or byte.is_letter())
+  symbols = letters_and_digits(text)
   if symbols.is_empty() { return none }
   Card { key: symbols[symbols.skip(0, "0")..].lower_ascii() }
 }
@@ -34,6 +38,23 @@ expect Card.parse("a1234") == Card.parse(each("A1234", " a 12-34 ", "00A1234"))
 expect Card.parse("a1234") != Card.parse(each("b1234", "a12340", "a01234", "1234"))
 expect Card.parse("0") is not none
 expect Card.parse(each("", " ", "--")) is none
+
+// A shorter card would turn up by chance, as card 30 does in 30 minutes.
+const min_sought_size = 6
+
+// Returns whether publishing the text would give the card away.
+pub fn Card.is_shown_in(self, text: Str) -> Bool {
+  // The claim on what's published calls this too, so its meaning is spelled out here.
+  claim result == (@key.size >= 6 and lowercase_symbols(text).contains(@key))
+
+  @key.size >= min_sought_size and letters_and_digits(text).lower_ascii().contains(@key)
+}
+
+test "a card is shown by all of its letters and digits, in a row" {
+  card = Card.parse("00A21004") else panic("that's a card")
+  expect card.is_shown_in(each("a21004", "lost A-21 0045", "ba2é1004"))
+  expect not card.is_shown_in(each("", "a2100", "21004", "a21x004", "a021004"))
+}
 
 // What gets typed when there's no card. Whoever it stands for may be in the same group under their
 // own card, so it can't count as a person.
@@ -51,7 +72,13 @@ pub spec fn Card.is_placeholder(self, own: [Placeholder]) -> Bool {
 pub fn placeholder_cards(own: [Placeholder] = []) -> Set<Card> {
   claim every card: Card { result.has(card) == card.is_placeholder(own) }
 
-  Set.of((usual_placeholders + own).filter_map(text => Card.parse(text)))
+  texts = usual_placeholders + own
+  cards = texts.filter_map(text => Card.parse(text))
+  prove every text in texts {
+    if Card.parse(text) is some(card) { cards.has(card) }
+  }
+
+  Set.of(cards)
 }
 
 // Returns whether a spreadsheet or a script seems to have taken the card for a number, and written

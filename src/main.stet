@@ -92,6 +92,11 @@ fn blur(options: Options) -> Bool {
     every session in group.sessions { not session.card.is_placeholder(options.not_a_card) }
   }
 
+  // No kept cell gives away its own session's card.
+  claim before publish(group) {
+    every session in group.sessions { not session.shows_card() }
+  }
+
   // The header is printed once, before any group, and takes nothing from the input.
   claim before publish_header(keep) { keep == options.keep and publish never called }
   claim if succeeds { publish_header.calls.size == 1 }
@@ -168,6 +173,7 @@ fn blur(options: Options) -> Bool {
     invariant window.released == sessions_in_groups()
     invariant publish.calls.size == groups_formed()
     invariant every held in window.held { not held.card.is_placeholder(options.not_a_card) }
+    invariant every held in window.held { not held.shows_card() }
 
     line_number += 1
     if line.trim().is_empty() { continue }
@@ -186,6 +192,7 @@ fn blur(options: Options) -> Bool {
     invariant window.released == sessions_in_groups()
     invariant publish.calls.size == groups_formed()
     invariant every held in window.held { not held.card.is_placeholder(options.not_a_card) }
+    invariant every held in window.held { not held.shows_card() }
 
     if window.settle_oldest() is some(group) { publish(group) }
   }

@@ -13,6 +13,10 @@ pub data Traits { age: Age, start: Minute, places: Frozen<Places> }
 // `kept` has the cells that are published as they are.
 pub data Session { card: Card, traits: Traits, kept: List<Text> = [] }
 
+pub spec fn Session.shows_card(self) -> Bool {
+  any cell in @kept { @card.is_shown_in(cell) }
+}
+
 // The numbers from `from` up to, but not including, `before`. With no `before`, it has no end.
 pub data Band { from: Size, before: Size? }
 
