@@ -4,8 +4,6 @@
 - **Which columns may be published besides age, start and branch?** The spec names no others, and an
   unblurred one, such as an end time, can give a visitor away. So the rest are dropped unless the
   operator names them with `--keep`, and the rules below don't cover what a kept column reveals.
-  A card number in one, as in a note that says "renewed card 2100417", is published. Withholding records
-  whose kept cells hold their card would catch some of those, and wrongly hit card 30 with 30 minutes.
 - **Should a card such as `2100417.0` be read as 2100417?** It's withheld, even if the whole file is
   written that way, because the zeros may be the card's own. It could be read if no real card has a point.
 - **Is there a highest age?** There's none, so 999 for "unknown", or a year of birth, is published in
@@ -29,7 +27,9 @@
    sessions one person had. A placeholder never counts toward them, however it's spelled.
 2. A published age band, time band and place always include the session's true ones.
 3. Every record that's read is released once or withheld, and the counts add up.
-4. No card number is ever printed, not even in an error message.
+4. No card number is ever printed, not even in an error message. In kept cells the rule has a limit:
+   none that's published holds its own session's card, if that has six or more letters and digits after
+   its leading zeros. Shorter cards, and another visitor's card, aren't looked for.
 5. A group is blurred no further than its oldest record needs, and a readable record is withheld only
    if nothing on the ladders gives it enough company in the window.
 6. No more records are held than the window allows.
@@ -42,6 +42,9 @@
   `GUEST7` is an ordinary card.
 - A record is also unreadable if its card is a number with an exponent, as in `2.10042E+13`, or with
   only zeros after its last point or comma, as in `2100417.0` or `2,100,000`. `12E34` is an ordinary card.
+- A kept cell holds a card if the card's ASCII letters and digits, without leading zeros, appear in a
+  row among the cell's, ignoring case. So `00A21004` is found in "lost a-21 0045". Each kept cell is
+  searched by itself, and columns that aren't kept don't matter.
 - An unreadable record is reported by its line number and reason, counts as read and withheld, and
   takes no room in the window. A blank line isn't a record.
 - A quoted cell can't span lines. Each line is read as a record of its own.

@@ -59,8 +59,10 @@ wide, and nothing is widened past its last rung.
 
 ## Before you publish
 - A kept column isn't blurred. Keep a category such as the activity, and never a name or an end time.
-  Even a category reveals something if everyone in a group has the same one. A card number in a kept
-  column is published too.
+  Even a category reveals something if everyone in a group has the same one.
+- A record is reported and withheld if one of its kept cells holds its own card, as in "renewed card
+  2100417". That takes a card with six or more letters and digits after its leading zeros. Shorter
+  cards, and another visitor's card, aren't looked for, and would be published.
 - Groups come out in the order that they form, which hints at when their sessions began. Sort them:
 
       blur-sessions -l example/ladders.json -k 3 example/sessions.csv > groups.csv
@@ -77,6 +79,8 @@ Proved, for any input, and for the options and ladders as they were read:
   ASCII letters and digits.
 - No published session has a placeholder for its card, however it's spelled. That covers the eight
   above and each `--not-a-card`.
+- No published kept cell has its own session's card in a row among its ASCII letters and digits, in any
+  case, if the card has six or more of them after its leading zeros.
 - A group's age band, time band and place include those of each of its sessions. They're made of one
   rung from each of the oldest session's ladders, and each band is exactly the one that its rung gives.
 - A session is settled only when the window is full or the input has ended. It's then released if any
@@ -89,8 +93,8 @@ Proved, for any input, and for the options and ladders as they were read:
   `withheld` is the rest.
 - A session's card, age, start, branch and kept cells each come from the one column with that name, and
   those four columns are never kept. A record is unreadable only if it isn't CSV, has the wrong number
-  of cells, one of those four can't be read, or its card is a placeholder or looks like a rewritten
-  number.
+  of cells, one of those four can't be read, or its card is a placeholder, looks like a rewritten
+  number or is in a kept cell.
 - A group has a row for each session, with the description and that session's kept cells. `age_from`
   and `age_to` are the band's first and last ages. Nothing else about the sessions affects those rows,
   not even the order in which they came.
@@ -113,7 +117,7 @@ The proofs stop at these jobs, which are only tested:
 - The wording of the messages, the exit code, and keeping cards out of any other message that ends the
   run, such as one about the ladder file.
 
-Nor is it proved that a run finishes without a panic, and nothing checks what a kept column holds.
+Nor is it proved that a run finishes without a panic, and nothing checks what else a kept column holds.
 
 The whole command, with its messages, is compared with a plain model on generated records and ladders.
 Those have bands that are weeks wide, cross midnight or don't divide a day. test/year.py audits the

@@ -13,10 +13,11 @@ pub table Visitor | card: Str | person: Int {
 }
 
 // What's wrong with a guest's records, all of which are unreadable.
-pub table Flaw    | card: Str | reason: Str {
-  no_card         | ""        | "it has no card number"
-  placeholder     | "0 n/a"   | "the card is a placeholder"
-  own_placeholder | "Staff"   | "the card is a placeholder"
+pub table Flaw    | card: Str | note: Str   | reason: Str {
+  no_card         | ""        | ""          | "it has no card number"
+  placeholder     | "0 n/a"   | ""          | "the card is a placeholder"
+  own_placeholder | "Staff"   | ""          | "the card is a placeholder"
+  card_in_note    | "0B75123" | " b-75 123" | "a kept cell holds its card number"
 }
 
 pub table Age | years: Int {
@@ -145,8 +146,10 @@ pub fn Library.input(self, visits: [Visit]) -> Text {
   for number, visit in visits {
     start = time.format(@moment(visit.start))
     branch = visit.branch.name.upper_ascii()
-    card = if visit.visitor is :guest { @flaw.card } else { visit.visitor.card }
-    text.add("{card},{visit.age.years},{start[..19]},{branch},{number}\n")
+    is_guest = visit.visitor is :guest
+    card = if is_guest { @flaw.card } else { visit.visitor.card }
+    note = if is_guest { @flaw.note } else { "" }
+    text.add("{card},{visit.age.years},{start[..19]},{branch},{number}{note}\n")
   }
 
   text

@@ -32,6 +32,7 @@ pub table BadRecord | message: Str {
   bad_age           | "the age isn't a whole number of years"
   bad_start         | "the start isn't a local time like 2027-01-07T09:05"
   unknown_branch    | "the branch isn't on the ladders"
+  card_in_kept_cell | "a kept cell holds its card number"
 }
 
 // Where each column is in a record.
@@ -94,9 +95,10 @@ pub fn Columns.parse(self, line: [u8], ladders: Ladders, placeholders: Set<Card>
       and calendar.parse(cells[@start].trim()) == result.traits.start
       and ladders.branches.get(cells[@branch].trim()) == result.traits.places
       and result.kept == @kept.map(at => cells[at])
+      and not result.shows_card()
   }
 
-  // A record is refused only if one of those can't be read.
+  // A record is refused only if one of those can't be read, or a kept cell holds its card.
   claim if split_cells(line) is some(cells)
       and cells.size == @count
       and Card.parse(cells[@card]) is some(card)
@@ -104,7 +106,8 @@ pub fn Columns.parse(self, line: [u8], ladders: Ladders, placeholders: Set<Card>
       and not placeholders.has(card)
       and parse_age(cells[@age].trim()) is not none
       and calendar.parse(cells[@start].trim()) is not none
-      and ladders.branches.has(cells[@branch].trim()) {
+      and ladders.branches.has(cells[@branch].trim())
+      and not @kept.any(at => card.is_shown_in(cells[at])) {
     succeeds
   }
 
@@ -117,7 +120,9 @@ pub fn Columns.parse(self, line: [u8], ladders: Ladders, placeholders: Set<Card>
   age = parse_age(cells[@age].trim()) else fail BadRecord.bad_age
   start = calendar.parse(cells[@start].trim()) else fail BadRecord.bad_start
   places = ladders.branches.get(cells[@branch].trim()) else fail BadRecord.unknown_branch
-  Session { card, traits: Traits { age, start, places }, kept: @kept.map(at => cells[at]) }
+  kept = @kept.map(at => cells[at])
+  if kept.any(cell => card.is_shown_in(cell)) { fail BadRecord.card_in_kept_cell }
+  Session { card, traits: Traits { age, start, places }, kept }
 }
 
 // A record is one line. If a cell could span lines, a stray quote would swallow the records after
