@@ -259,6 +259,33 @@ test "a short card isn't looked for, and a column that isn't kept doesn't matter
   })
 }
 
+test "an age over 120 is withheld" with scenarios {
+  with_tool(() => {
+    records = """
+      2100417,120,2027-01-04T09:02,Oak
+      2100982,121,2027-01-04T09:11,Oak
+      2100355,999,2027-01-04T09:24,Oak
+      2100120,1990,2027-01-04T09:30,Oak
+      2100764,68,2027-01-04T09:40,Oak
+      """
+    expect run_in_town(records) == CommandResult {
+      exit_code: 1,
+      stdout: output_header + "65,,2027-01-04T09:00,2027-01-04T10:00,Oak\n".repeat(2),
+      stderr: report_of([3, 4, 5], "the age is over 120", "read 5, released 2, withheld 3"),
+    }
+  })
+}
+
+test "a band on the ladders may begin above 120" with scenarios {
+  with_tool(() => {
+    write_file("ladders.json", `{"ages": [[0, 999]], "starts": ["1h"], "branches": [["Central"]]}`)
+    expect run_with(input_header + pair) == CommandResult {
+      stdout: output_header + "0,998,2027-01-04T09:00,2027-01-04T10:00,Central\n".repeat(2),
+      stderr: "blur-sessions: read 2, released 2, withheld 0\n",
+    }
+  })
+}
+
 test "nothing is printed if the options, the ladders or the header are wrong" with scenarios {
   with_tool(() => {
     expect run_with("", "-k 1") == refusal("--people must be at least 2 (see --help)")
