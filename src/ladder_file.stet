@@ -2,9 +2,9 @@
 import json { Json }
 import ./calendar { minutes_per_day, minutes_per_hour }
 import ./ladders { AgeRung, Ladders, StartRung }
-import ./session { Age, Places }
+import ./session { Places, Years }
 
-data LadderFile { ages: List<List<Age>>, starts: List<Text>, branches: List<Places> }
+data LadderFile { ages: List<List<Years>>, starts: List<Text>, branches: List<Places> }
 
 LadderFile is Json
 
@@ -31,7 +31,7 @@ pub fn parse(bytes: [u8]) -> Ladders {
   }
 }
 
-fn age_ladder(rungs: [List<Age>]) -> List<AgeRung> {
+fn age_ladder(rungs: [List<Years>]) -> List<AgeRung> {
   claim if succeeds {
     result.size == rungs.size and every at, rung in result { rung == rungs[at] }
   }

@@ -1,9 +1,9 @@
 // The ladders along which a session's age, start time and branch are widened.
 import ./calendar { Minute }
-import ./session { Age, Band, Description, Places, Traits }
+import ./session { Band, Description, Places, Traits, Years }
 
 // The ages at which one rung's bands begin. Every age is in just one of them.
-pub type AgeRung = List<Age>
+pub type AgeRung = List<Years>
   where it.first() == 0 and every at in 1..it.size { it[at - 1] < it[at] }
 
 // The width of one rung's time bands, in minutes.
@@ -25,7 +25,7 @@ spec fn is_start_band(band: Band, width: StartRung) -> Bool {
   band.from % width == 0 and band.before == band.from + width
 }
 
-fn age_band(rung: AgeRung, age: Age) -> Band {
+fn age_band(rung: AgeRung, age: Years) -> Band {
   // It's the rung's one band with this age in it, so it's neither wider nor more telling.
   claim every band: Band {
     (band == result) == (is_age_band(band, rung) and band.includes(age))

@@ -4,7 +4,7 @@ import csv
 import ./calendar
 import ./card { Card, is_rewritten_number }
 import ./ladders { Ladders }
-import ./session { Age, Session, Traits }
+import ./session { Session, Traits, Years }
 
 pub type BadHeader =
   | absent
@@ -143,4 +143,4 @@ fn find_column(names: [Text], wanted: Str) -> Size {
   keys.find(key) else fail BadHeader.missing_column(wanted)
 }
 
-fn parse_age(text: Str) -> Age? { Age.of(try text.parse_digits(10)) }
+fn parse_age(text: Str) -> Years? { Years.of(try text.parse_digits(10)) }

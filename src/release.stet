@@ -5,7 +5,7 @@ import csv
 import ./calendar
 import ./group { Group }
 import ./records { column_key }
-import ./session { Age, Description }
+import ./session { Description, Years }
 
 const description_columns: List<Text> = [
   "age_from", "age_to", "start_from", "start_before", "place",
@@ -54,7 +54,7 @@ fn description_cells(description: Description) -> List<Text> {
   claim result.size == description_columns.size and result[4] == description.place
 
   // A reader who takes age_from and age_to as the first and last ages finds just those of the band.
-  claim every age: Age {
+  claim every age: Years {
     description.ages.includes(age)
       == (result[0].to_int() is some(first)
         and first <= age

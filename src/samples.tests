@@ -1,7 +1,7 @@
 // Sessions and ladders for the tests of other modules.
 import ./card { Card }
 import ./ladders { Ladders }
-import ./session { Session, Traits }
+import ./session { Age, Session, Traits }
 
 pub fn sample_ladders() -> Ladders {
   var ladders = Ladders { ages: [[0, 18, 65], [0, 18]], starts: [30, 60], branches: Map() }
@@ -9,7 +9,7 @@ pub fn sample_ladders() -> Ladders {
   ladders
 }
 
-pub fn visit(card: Str, age: Size = 30, start: Size = 0, branch: Str = "Central") -> Session {
+pub fn visit(card: Str, age: Age = 30, start: Size = 0, branch: Str = "Central") -> Session {
   Session {
     card: Card.parse(card) else panic("that's a card"),
     traits: Traits { age, start, places: Frozen.of([branch, "City"]) },

@@ -2,7 +2,11 @@
 import ./calendar { Minute }
 import ./card { Card }
 
-pub type Age = Size
+// The ladders' bands can begin at any number of years.
+pub type Years = Size
+
+// A visitor's age. A higher number, such as 999 or a year of birth, says nothing of the true one.
+pub type Age = Years where it <= 120
 
 // A branch's own name, and then the ever wider places that it's in.
 pub type Places = List<Text>
