@@ -6,8 +6,6 @@
   operator names them with `--keep`, and the rules below don't cover what a kept column reveals.
 - **Should a card such as `2100417.0` be read as 2100417?** It's withheld, even if the whole file is
   written that way, because the zeros may be the card's own. It could be read if no real card has a point.
-- **Is there a highest age?** There's none, so 999 for "unknown", or a year of birth, is published in
-  the oldest band. With a limit, those records would be withheld.
 - **May a quoted cell span lines?** It can't, since a stray quote would swallow the records after it.
   So a record with a line break in a note is withheld and counted as two or more, with exit code 1, and
   a line of the note that looks like a whole record is read as one.

@@ -48,7 +48,8 @@ Export the cards as text. A record whose card was rewritten as a number, such as
 `2.10042E+13`, is reported and withheld, since its owner could otherwise count as two people.
 
 A placeholder isn't a person, so a record whose card is `GUEST`, `VISITOR`, `N/A`, `NaN`, `NULL`, `NONE`,
-`UNKNOWN` or `0` is reported and withheld too. Add your library's own with `--not-a-card`.
+`UNKNOWN` or `0` is reported and withheld too. Add your library's own with `--not-a-card`. So is a
+record with an age over 120, such as 999 for "unknown" or a year of birth.
 
 The ladders are JSON, as in [example/ladders.json](example/ladders.json). Each goes from narrow to
 wide, and nothing is widened past its last rung.
@@ -81,6 +82,7 @@ Proved, for any input, and for the options and ladders as they were read:
   above and each `--not-a-card`.
 - No published kept cell has its own session's card in a row among its ASCII letters and digits, in any
   case, if the card has six or more of them after its leading zeros.
+- No published session's age was read as over 120.
 - A group's age band, time band and place include those of each of its sessions. They're made of one
   rung from each of the oldest session's ladders, and each band is exactly the one that its rung gives.
 - A session is settled only when the window is full or the input has ended. It's then released if any
@@ -93,8 +95,8 @@ Proved, for any input, and for the options and ladders as they were read:
   `withheld` is the rest.
 - A session's card, age, start, branch and kept cells each come from the one column with that name, and
   those four columns are never kept. A record is unreadable only if it isn't CSV, has the wrong number
-  of cells, one of those four can't be read, or its card is a placeholder, looks like a rewritten
-  number or is in a kept cell.
+  of cells, one of those four can't be read, its age is over 120, or its card is a placeholder, looks
+  like a rewritten number or is in a kept cell.
 - A group has a row for each session, with the description and that session's kept cells. `age_from`
   and `age_to` are the band's first and last ages. Nothing else about the sessions affects those rows,
   not even the order in which they came.

@@ -13,11 +13,12 @@ pub table Visitor | card: Str | person: Int {
 }
 
 // What's wrong with a guest's records, all of which are unreadable.
-pub table Flaw    | card: Str | note: Str   | reason: Str {
-  no_card         | ""        | ""          | "it has no card number"
-  placeholder     | "0 n/a"   | ""          | "the card is a placeholder"
-  own_placeholder | "Staff"   | ""          | "the card is a placeholder"
-  card_in_note    | "0B75123" | " b-75 123" | "a kept cell holds its card number"
+pub table Flaw    | card: Str | years: Int? | note: Str   | reason: Str {
+  no_card         | ""        | none        | ""          | "it has no card number"
+  placeholder     | "0 n/a"   | none        | ""          | "the card is a placeholder"
+  own_placeholder | "Staff"   | none        | ""          | "the card is a placeholder"
+  card_in_note    | "0B75123" | none        | " b-75 123" | "a kept cell holds its card number"
+  impossible_age  | "75"      | 121         | ""          | "the age is over 120"
 }
 
 pub table Age | years: Int {
@@ -148,8 +149,9 @@ pub fn Library.input(self, visits: [Visit]) -> Text {
     branch = visit.branch.name.upper_ascii()
     is_guest = visit.visitor is :guest
     card = if is_guest { @flaw.card } else { visit.visitor.card }
+    years = if is_guest { @flaw.years else visit.age.years } else { visit.age.years }
     note = if is_guest { @flaw.note } else { "" }
-    text.add("{card},{visit.age.years},{start[..19]},{branch},{number}{note}\n")
+    text.add("{card},{years},{start[..19]},{branch},{number}{note}\n")
   }
 
   text

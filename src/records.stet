@@ -4,7 +4,7 @@ import csv
 import ./calendar
 import ./card { Card, is_rewritten_number }
 import ./ladders { Ladders }
-import ./session { Session, Traits, Years }
+import ./session { Age, Session, Traits, Years }
 
 pub type BadHeader =
   | absent
@@ -30,6 +30,7 @@ pub table BadRecord | message: Str {
   rewritten_card    | "the card has decimals or an exponent, so export it as text"
   placeholder_card  | "the card is a placeholder"
   bad_age           | "the age isn't a whole number of years"
+  impossible_age    | "the age is over 120"
   bad_start         | "the start isn't a local time like 2027-01-07T09:05"
   unknown_branch    | "the branch isn't on the ladders"
   card_in_kept_cell | "a kept cell holds its card number"
@@ -104,7 +105,8 @@ pub fn Columns.parse(self, line: [u8], ladders: Ladders, placeholders: Set<Card>
       and Card.parse(cells[@card]) is some(card)
       and not is_rewritten_number(cells[@card])
       and not placeholders.has(card)
-      and parse_age(cells[@age].trim()) is not none
+      and parse_age(cells[@age].trim()) is some(years)
+      and years <= 120
       and calendar.parse(cells[@start].trim()) is not none
       and ladders.branches.has(cells[@branch].trim())
       and not @kept.any(at => card.is_shown_in(cells[at])) {
@@ -117,7 +119,8 @@ pub fn Columns.parse(self, line: [u8], ladders: Ladders, placeholders: Set<Card>
   card = Card.parse(cells[@card]) else fail BadRecord.no_card
   if is_rewritten_number(cells[@card]) { fail BadRecord.rewritten_card }
   if placeholders.has(card) { fail BadRecord.placeholder_card }
-  age = parse_age(cells[@age].trim()) else fail BadRecord.bad_age
+  years = parse_age(cells[@age].trim()) else fail BadRecord.bad_age
+  age = Age.of(years) else fail BadRecord.impossible_age
   start = calendar.parse(cells[@start].trim()) else fail BadRecord.bad_start
   places = ladders.branches.get(cells[@branch].trim()) else fail BadRecord.unknown_branch
   kept = @kept.map(at => cells[at])

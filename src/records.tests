@@ -59,6 +59,7 @@ test "a record that can't be read says why" {
   expect parsed(",30,2027-01-07T09:05,Central") fails :no_card
   expect parsed("2100417.0,30,2027-01-07T09:05,Central") fails :rewritten_card
   expect parsed("N/A,30,2027-01-07T09:05,Central") fails :placeholder_card
+  expect parsed("a1,121,2027-01-07T09:05,Central") fails :impossible_age
   expect parsed("a1,30,09:05,Central") fails :bad_start
   expect parsed("a1,30,2027-01-07T09:05,{each("", "City", "central")}") fails :unknown_branch
 
