@@ -1,25 +1,5 @@
 # Notes
 
-## Open questions about the spec
-- **Which columns may be published besides age, start and branch?** The spec names no others, and an
-  unblurred one, such as an end time, can give a visitor away. So the rest are dropped unless the
-  operator names them with `--keep`, and the rules below don't cover what a kept column reveals.
-- **Should a card such as `2100417.0` be read as 2100417?** It's withheld, even if the whole file is
-  written that way, because the zeros may be the card's own. It could be read if no real card has a point.
-- **May a quoted cell span lines?** It can't, since a stray quote would swallow the records after it.
-  So a record with a line break in a note is withheld and counted as two or more, with exit code 1, and
-  a line of the note that looks like a whole record is read as one.
-- **Does the window have to hold a whole year?** The spec calls it limited, so each search goes through
-  all of it, and a year in one window takes minutes. An index by time would make that quicker.
-- **May groups go out in the order that they form?** The spec describes a filter, so they do. But
-  when the input is in time order, a group's position hints at when its oldest session began, even
-  if its band is a day wide. README.md tells the operator to sort the rows before publishing.
-- **Does everyone who shares a description go out, or only as many as are needed?** The spec says
-  "those records go out together", so everyone in the window does. The blurring is then the least
-  that the oldest record needs, and a younger one might have needed less in its own turn.
-- **Which is the lesser blur, a wider age or a wider place?** The spec doesn't say. Each step up a
-  ladder counts the same. In a tie, the place is kept narrow first, and then the start time.
-
 ## Rules that must always hold
 1. Nobody is published in a group of fewer different people than were asked for, however many
    sessions one person had. A placeholder never counts toward them, however it's spelled.
@@ -33,22 +13,34 @@
 6. No more records are held than the window allows.
 
 ## Other rules
+- Columns besides age, start and branch are published only by `--keep`, and aren't blurred. Apart from
+  rule 4, the rules above don't cover what they reveal.
 - Two cards are one person if they differ only in case, leading zeros, or characters other than ASCII
   letters and digits. A record with no such letter or digit in its card, such as an empty one, is
   unreadable.
 - A placeholder matches a whole card by that same rule, so `n/a` and `000` are placeholders, and
   `GUEST7` is an ordinary card.
 - A record is also unreadable if its card is a number with an exponent, as in `2.10042E+13`, or with
-  only zeros after its last point or comma, as in `2100417.0` or `2,100,000`. `12E34` is an ordinary card.
+  only zeros after its last point or comma, as in `2100417.0` or `2,100,000`. That holds even if the whole
+  file is written that way. `12E34` is an ordinary card.
+- A last card that's cut short with the file can't be told from a real one, and counts as a person.
 - A kept cell holds a card if the card's ASCII letters and digits, without leading zeros, appear in a
   row among the cell's, ignoring case. So `00A21004` is found in "lost a-21 0045". Each kept cell is
   searched by itself, and columns that aren't kept don't matter.
 - An unreadable record is reported by its line number and reason, counts as read and withheld, and
   takes no room in the window. A blank line isn't a record.
-- A quoted cell can't span lines. Each line is read as a record of its own.
+- A quoted cell can't span lines. Each line is read as a record of its own, even a line of a note that
+  looks like a whole record.
 - Column names ignore ASCII case, and branch names don't. Spaces around a column name, an age, a start
   or a branch are ignored, and so are those around a place's name on the ladders.
 - "Oldest" means first in the input. Records that are out of time order are accepted.
+- The window is limited, and has no index, so each search goes through all of it.
+- Everyone in the window who shares the oldest record's description goes out with it, even one who
+  would have needed less blurring in their own turn.
+- Each step up a ladder counts the same. In a tie, the place is kept narrow first, and then the start
+  time.
+- Groups go out as they form, so a group's position hints at when its oldest session began. README.md
+  tells the operator to sort the rows before publishing.
 - Time bands are counted from 0001-01-01T00:00, a Monday, on the wall clock, with no clock changes. A
   width that doesn't divide a day or a week begins at different times on different days.
 - The places have to form a tree: a wider place can't have a branch's name, and always widens the same
