@@ -123,4 +123,4 @@ Nor is it proved that a run finishes without a panic, and nothing checks what el
 
 The whole command, with its messages, is compared with a plain model on generated records and ladders.
 Those have bands that are weeks wide, cross midnight or don't divide a day. test/year.py audits the
-release of a year's sessions.
+release of a year's sessions, and checks that unreadable records among them don't change it.

@@ -31,6 +31,16 @@ def make_sessions():
     return sessions
 
 
+def unreadable_records(card, age, start, branch):
+    """Returns look-alikes of a session that mustn't be published, each with its reason."""
+    return [
+        (f"Guest,{age},{start},{branch},0", "the card is a placeholder"),
+        (f"999-9999,{age},{start},{branch},0", "the card is a placeholder"),
+        (f"2100417,{age},{start},{branch},card 210 0417", "a kept cell holds its card number"),
+        (f"{card},999,{start},{branch},0", "the age is over 120"),
+    ]
+
+
 def write_inputs(sessions):
     with open("ladders.json", "w") as file:
         json.dump(LADDERS, file)
@@ -60,6 +70,26 @@ def audit(sessions, release, summary):
     assert withheld < len(sessions) / 100, "nearly everyone here has company"
 
 
+def check_unreadable_records_change_nothing(command, release):
+    with open("sessions.csv") as file:
+        header, *records = file.read().splitlines()
+    lines, messages = [header], []
+    for number, record in enumerate(records):
+        lines.append(record)
+        if number % 100 == 0:
+            for line, reason in unreadable_records(*record.split(",")[:4]):
+                lines.append(line)
+                messages.append(f"line {len(lines)} is withheld: {reason}")
+
+    read, released = len(lines) - 1, len(release.splitlines()) - 1
+    messages.append(f"read {read}, released {released}, withheld {read - released}")
+    command = command + ["--not-a-card", "9999999"]
+    run = subprocess.run(command, input="\n".join(lines), capture_output=True, text=True)
+    assert run.returncode == 1
+    assert run.stdout == release
+    assert run.stderr == "".join(f"blur-sessions: {message}\n" for message in messages)
+
+
 def main():
     sessions = make_sessions()
     write_inputs(sessions)
@@ -67,6 +97,7 @@ def main():
     run = subprocess.run(command + ["sessions.csv"], capture_output=True, text=True, check=True)
     sys.stderr.write(run.stderr)
     audit(sessions, run.stdout, run.stderr)
+    check_unreadable_records_change_nothing(command, run.stdout)
 
 
 main()
