@@ -48,8 +48,10 @@ Export the cards as text. A record whose card was rewritten as a number, such as
 `2.10042E+13`, is reported and withheld, since its owner could otherwise count as two people.
 
 A placeholder isn't a person, so a record whose card is `GUEST`, `VISITOR`, `N/A`, `NaN`, `NULL`, `NONE`,
-`UNKNOWN` or `0` is reported and withheld too. Add your library's own with `--not-a-card`. So is a
-record with an age over 120, such as 999 for "unknown" or a year of birth.
+`UNKNOWN` or `0` is reported and withheld too. Add your library's own with `--not-a-card`.
+
+A record with an age over 120, such as 999 for "unknown" or a year of birth, is also reported and
+withheld. The limit doesn't apply to the ladders.
 
 The ladders are JSON, as in [example/ladders.json](example/ladders.json). Each goes from narrow to
 wide, and nothing is widened past its last rung.
@@ -78,10 +80,10 @@ Proved, for any input, and for the options and ladders as they were read:
 - Every published group has at least `--people` different cards, however many sessions each had. Two
   spellings are one card just when they differ only in case, leading zeros, or characters other than
   ASCII letters and digits.
-- No published session has a placeholder for its card, however it's spelled. That covers the eight
-  above and each `--not-a-card`.
-- No published kept cell has its own session's card in a row among its ASCII letters and digits, in any
-  case, if the card has six or more of them after its leading zeros.
+- No published session has a placeholder for its card, however it's spelled. That covers each
+  `--not-a-card` and the program's own list. That the list has the eight above is only tested.
+- No published kept cell holds its own session's card, whatever its case or punctuation there, if the
+  card has six or more ASCII letters and digits after its leading zeros.
 - No published session's age was read as over 120.
 - A group's age band, time band and place include those of each of its sessions. They're made of one
   rung from each of the oldest session's ladders, and each band is exactly the one that its rung gives.
