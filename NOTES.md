@@ -3,7 +3,8 @@
 ## Rules that must always hold
 1. Nobody is published in a group of fewer different people than were asked for, however many
    sessions one person had. A placeholder never counts toward them, however it's spelled.
-2. A published age band, time band and place always include the session's true ones.
+2. A published age band, time band, place and length band always include the session's true ones. A
+   session of unknown length is never published in a length band, or with one whose length is known.
 3. Every record that's read is released once or withheld, and the counts add up.
 4. No card number is ever printed, not even in an error message. In kept cells the rule has a limit:
    none that's published holds its own session's card, if that has six or more letters and digits after
@@ -11,10 +12,12 @@
 5. A group is blurred no further than its oldest record needs, and a readable record is withheld only
    if nothing on the ladders gives it enough company in the window.
 6. No more records are held than the window allows.
+7. With `--minutes` or `--end`, nothing of a session's length or end is published but its group's band.
+   Changing readable lengths within their narrowest bands never changes the release.
 
 ## Other rules
-- Columns besides age, start and branch are published only by `--keep`, and aren't blurred. Apart from
-  rule 4, the rules above don't cover what they reveal.
+- Columns besides age, start, branch and the one that gives the length are published only by `--keep`,
+  and aren't blurred. Apart from rule 4, the rules above don't cover what they reveal.
 - Two cards are one person if they differ only in case, leading zeros, or characters other than ASCII
   letters and digits. A record with no such letter or digit in its card, such as an empty one, is
   unreadable.
@@ -24,21 +27,30 @@
   only zeros after its last point or comma, as in `2100417.0` or `2,100,000`. That holds even if the whole
   file is written that way. `12E34` is an ordinary card.
 - A last card that's cut short with the file can't be told from a real one, and counts as a person.
+  Last minutes that are cut short are likewise read as they stand.
 - A kept cell holds a card if the card's ASCII letters and digits, without leading zeros, appear in a
   row among the cell's, ignoring case. So `00A21004` is found in "lost a-21 0045". Each kept cell is
   searched by itself, and columns that aren't kept don't matter.
+- A length is a whole number of minutes from 0 to 1440. From an end time, it's rounded down before that
+  limit applies, so 24 hours and 59 seconds is accepted. Fractions of a second count, to the
+  millisecond, and an end that's before its start by any of them is unreadable.
+- A length from an end time is measured on the wall clock, so it's off if the clocks changed during
+  the session.
+- A length is unknown if its cell is empty or has only spaces. It takes no steps up the length ladder.
+- `lengths` on the ladders is checked even if it isn't used. It may be left out, but can't be `null` or
+  `[]`. Its bands may begin above 1440.
 - An unreadable record is reported by its line number and reason, counts as read and withheld, and
   takes no room in the window. A blank line isn't a record.
 - A quoted cell can't span lines. Each line is read as a record of its own, even a line of a note that
   looks like a whole record.
-- Column names ignore ASCII case, and branch names don't. Spaces around a column name, an age, a start
-  or a branch are ignored, and so are those around a place's name on the ladders.
+- Column names ignore ASCII case, and branch names don't. Spaces around a column name, an age, a start,
+  a branch, minutes or an end are ignored, and so are those around a place's name on the ladders.
 - "Oldest" means first in the input. Records that are out of time order are accepted.
 - The window is limited, and has no index, so each search goes through all of it.
 - Everyone in the window who shares the oldest record's description goes out with it, even one who
   would have needed less blurring in their own turn.
-- Each step up a ladder counts the same. In a tie, the place is kept narrow first, and then the start
-  time.
+- Each step up a ladder counts the same. In a tie, the place is kept narrow first, then the start time,
+  and then the length.
 - Groups go out as they form, so a group's position hints at when its oldest session began. README.md
   tells the operator to sort the rows before publishing.
 - Time bands are counted from 0001-01-01T00:00, a Monday, on the wall clock, with no clock changes. A
@@ -46,7 +58,8 @@
 - The places have to form a tree: a wider place can't have a branch's name, and always widens the same
   way. Branches may have ladders of different lengths.
 - `--window` can't be less than `--people`, and `--keep` can't give the release two columns with one
-  name.
+  name. So `minutes_from` and `minutes_to` can be kept only without `--minutes` and `--end`.
+- The column that gives the length can't be kept, and can't be the card, age, start or branch.
 - The rows of a group are sorted by their kept cells. Groups have no numbers, which would preserve
   their order, and two groups may have the same description.
 - A cell that a spreadsheet would run as a formula gets a `'` in front of it.
