@@ -1,7 +1,7 @@
 // Reads the ladders from JSON, and checks that every step up one of them only widens.
 import json { Json }
 import ./calendar { minutes_per_day, minutes_per_hour }
-import ./ladders { AgeRung, Ladders, StartRung }
+import ./ladders { EdgeRung, Ladders, StartRung }
 import ./session { Places, Years }
 
 data LadderFile { ages: List<List<Years>>, starts: List<Text>, branches: List<Places> }
@@ -24,29 +24,29 @@ pub fn parse(bytes: [u8]) -> Ladders {
 
   file = json.decode_strict<LadderFile>(bytes) catch e { fail InvalidLadders { message: "{e}" } }
   Ladders {
-    ages: age_ladder(file.ages),
+    ages: edge_ladder("ages", file.ages),
     starts: start_ladder(file.starts),
     // A record's branch is trimmed too, so it could never match a name with spaces around it.
     branches: branch_ladders(file.branches.map(places => places.map(place => copy place.trim()))),
   }
 }
 
-fn age_ladder(rungs: [List<Years>]) -> List<AgeRung> {
+fn edge_ladder(name: Str, rungs: [List<Size>]) -> List<EdgeRung> {
   claim if succeeds {
     result.size == rungs.size and every at, rung in result { rung == rungs[at] }
   }
 
   if rungs.is_empty() {
-    fail InvalidLadders { message: "ages: there has to be a rung" }
+    fail InvalidLadders { message: "{name}: there has to be a rung" }
   }
 
-  var ladder = List<AgeRung>()
-  for ages in rungs {
-    rung = AgeRung.of(ages)
-      else fail InvalidLadders { message: "ages: {ages} has to begin with 0 and rise" }
+  var ladder = List<EdgeRung>()
+  for edges in rungs {
+    rung = EdgeRung.of(edges)
+      else fail InvalidLadders { message: "{name}: {edges} has to begin with 0 and rise" }
 
     if ladder.last() is some(narrower) and not merges_bands(rung, narrower) {
-      fail InvalidLadders { message: "ages: {rung} has to merge bands of the rung before it" }
+      fail InvalidLadders { message: "{name}: {rung} has to merge bands of the rung before it" }
     }
 
     ladder.push(rung)
@@ -55,8 +55,8 @@ fn age_ladder(rungs: [List<Years>]) -> List<AgeRung> {
   ladder
 }
 
-fn merges_bands(wider: AgeRung, narrower: AgeRung) -> Bool {
-  wider.size < narrower.size and wider.all(age => narrower.has(age))
+fn merges_bands(wider: EdgeRung, narrower: EdgeRung) -> Bool {
+  wider.size < narrower.size and wider.all(edge => narrower.has(edge))
 }
 
 fn start_ladder(rungs: [Text]) -> List<StartRung> {

@@ -1,9 +1,9 @@
 // The ladders along which a session's age, start time and branch are widened.
 import ./calendar { Minute }
-import ./session { Band, Description, Places, Traits, Years }
+import ./session { Band, Description, Places, Traits }
 
-// The ages at which one rung's bands begin. Every age is in just one of them.
-pub type AgeRung = List<Years>
+// The values, such as ages, at which one rung's bands begin. Every value is in just one of them.
+pub type EdgeRung = List<Size>
   where it.first() == 0 and every at in 1..it.size { it[at - 1] < it[at] }
 
 // The width of one rung's time bands, in minutes.
@@ -11,13 +11,13 @@ pub type StartRung = Size where it > 0
 
 // Each ladder has its narrowest rung first. Each branch has a ladder of its own.
 pub data Ladders {
-  ages: List<AgeRung>,
+  ages: List<EdgeRung>,
   starts: List<StartRung>,
   branches: Map<Text, Frozen<Places>>,
 }
 
-// A rung's age band runs from one of its ages to the very next.
-spec fn is_age_band(band: Band, rung: AgeRung) -> Bool {
+// A rung's band runs from one of its edges to the very next.
+spec fn is_edge_band(band: Band, rung: EdgeRung) -> Bool {
   any at, first in rung { band.from == first and band.before == rung.get(at + 1) }
 }
 
@@ -25,15 +25,15 @@ spec fn is_start_band(band: Band, width: StartRung) -> Bool {
   band.from % width == 0 and band.before == band.from + width
 }
 
-fn age_band(rung: AgeRung, age: Years) -> Band {
-  // It's the rung's one band with this age in it, so it's neither wider nor more telling.
+fn edge_band(rung: EdgeRung, value: Size) -> Band {
+  // It's the rung's one band with this value in it, so it's neither wider nor more telling.
   claim every band: Band {
-    (band == result) == (is_age_band(band, rung) and band.includes(age))
+    (band == result) == (is_edge_band(band, rung) and band.includes(value))
   }
 
   Band {
-    from: rung.last_where(first => first <= age) else panic("a rung begins with 0"),
-    before: rung.first_where(first => first > age),
+    from: rung.last_where(first => first <= value) else panic("a rung begins with 0"),
+    before: rung.first_where(first => first > value),
   }
 }
 
@@ -55,7 +55,7 @@ pub spec fn Ladders.offers(self, traits: Traits, description: Description) -> Bo
       any age_steps, rung in @ages {
         description.place == place
           and is_start_band(description.starts, width)
-          and is_age_band(description.ages, rung)
+          and is_edge_band(description.ages, rung)
           and description.steps == place_steps + start_steps + age_steps
       }
     }
@@ -80,7 +80,7 @@ pub fn Ladders.descriptions(self, traits: Traits) -> List<Description> {
     for start_steps, width in @starts {
       for age_steps, rung in @ages {
         all.push(Description {
-          ages: age_band(rung, traits.age),
+          ages: edge_band(rung, traits.age),
           starts: start_band(width, traits.start),
           place,
           steps: place_steps + start_steps + age_steps,

@@ -1,8 +1,8 @@
 test "an age falls in the band that begins at or before it" {
-  rung: AgeRung = [0, 13, 18]
-  expect age_band(rung, each(0, 12)) == Band { from: 0, before: 13 }
-  expect age_band(rung, each(13, 17)) == Band { from: 13, before: 18 }
-  expect age_band(rung, each(18, 104)) == Band { from: 18, before: none }
+  rung: EdgeRung = [0, 13, 18]
+  expect edge_band(rung, each(0, 12)) == Band { from: 0, before: 13 }
+  expect edge_band(rung, each(13, 17)) == Band { from: 13, before: 18 }
+  expect edge_band(rung, each(18, 104)) == Band { from: 18, before: none }
 }
 
 test "time bands begin at multiples of their width" {
