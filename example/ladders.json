@@ -12,5 +12,10 @@
     ["Elm Park", "Northside", "Whole city"],
     ["Hillcrest", "Northside", "Whole city"],
     ["Bookmobile", "Whole city"]
+  ],
+  "lengths": [
+    [0, 15, 30, 60],
+    [0, 30],
+    [0]
   ]
 }

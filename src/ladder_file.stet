@@ -4,9 +4,14 @@ import ./calendar { minutes_per_day, minutes_per_hour }
 import ./ladders { EdgeRung, Ladders, StartRung }
 import ./session { Places, Years }
 
-data LadderFile { ages: List<List<Years>>, starts: List<Text>, branches: List<Places> }
+data LadderFile {
+  ages: List<List<Years>>,
+  starts: List<Text>,
+  branches: List<Places>,
+  lengths: List<List<Size>>?,
+}
 
-LadderFile is Json
+LadderFile is Json { null_is_none = false }
 
 pub data InvalidLadders { message: Text }
 
@@ -22,12 +27,19 @@ pub fn parse(bytes: [u8]) -> Ladders {
     every at in 1..result.starts.size { result.starts[at] % result.starts[at - 1] == 0 }
   }
 
+  claim if succeeds {
+    every at in 1..result.lengths.size {
+      every length in result.lengths[at] { result.lengths[at - 1].has(length) }
+    }
+  }
+
   file = json.decode_strict<LadderFile>(bytes) catch e { fail InvalidLadders { message: "{e}" } }
   Ladders {
     ages: edge_ladder("ages", file.ages),
     starts: start_ladder(file.starts),
     // A record's branch is trimmed too, so it could never match a name with spaces around it.
     branches: branch_ladders(file.branches.map(places => places.map(place => copy place.trim()))),
+    lengths: if file.lengths is some(rungs) { edge_ladder("lengths", rungs) } else { [] },
   }
 }
 

@@ -14,6 +14,7 @@ test "the example is read" {
   expect found.ages[1] == [0, 18, 35, 55]
   expect found.starts == [30, 60, 180, 1440]
   expect found.branches["Harbor"] == Frozen.of(["Harbor", "Downtown", "Whole city"])
+  expect found.lengths == [[0, 15, 30, 60], [0, 30], [0]]
 }
 
 test "a ladder may have one rung, but not none" {
@@ -32,6 +33,28 @@ test "an age rung merges bands of the one before" {
   rung = each("[0, 20]", "[0, 18, 65]", "[0, 13, 18, 65]")
   expect refusal(ages: "[[0, 18, 65], {rung}]")
     == "ages: {rung} has to merge bands of the rung before it"
+}
+
+test "the lengths may be left out" {
+  expect parse(`{"ages": [[0]], "starts": ["1h"], "branches": [["A"]]}`).lengths.is_empty()
+}
+
+test "the lengths are checked just as the ages are" {
+  ladder = each(
+    "[[0, 9999], [0]]",
+    "[]",
+    "[[]]",
+    "[[5, 30]]",
+    "[[0, 30, 15]]",
+    "[[0, 30], [0, 15]]",
+    "[[0, 30], [0, 30]]",
+    "[[0, -1]]",
+    "[[0, 1.5]]",
+    "[0, 30]",
+    "null",
+  )
+  expect refusal(ages: "[[0]], \"lengths\": {ladder}")
+    == refusal(ages: ladder).replace("ages", "lengths")
 }
 
 expect parse_width("2w") == 20_160

@@ -9,11 +9,13 @@ pub type EdgeRung = List<Size>
 // The width of one rung's time bands, in minutes.
 pub type StartRung = Size where it > 0
 
-// Each ladder has its narrowest rung first. Each branch has a ladder of its own.
+// Each ladder has its narrowest rung first. Each branch has a ladder of its own. `lengths` is empty
+// if no such ladder was given.
 pub data Ladders {
   ages: List<EdgeRung>,
   starts: List<StartRung>,
   branches: Map<Text, Frozen<Places>>,
+  lengths: List<EdgeRung> = [],
 }
 
 // A rung's band runs from one of its edges to the very next.
