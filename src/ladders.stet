@@ -1,6 +1,6 @@
-// The ladders along which a session's age, start time and branch are widened.
+// The ladders along which a session's age, start time, branch and length are widened.
 import ./calendar { Minute }
-import ./session { Band, Description, Places, Traits }
+import ./session { Band, Description, Length, Places, Traits }
 
 // The values, such as ages, at which one rung's bands begin. Every value is in just one of them.
 pub type EdgeRung = List<Size>
@@ -49,6 +49,19 @@ fn start_band(width: StartRung, start: Minute) -> Band {
   Band { from, before: from + width }
 }
 
+// Returns whether a length's band is this many steps up its ladder. An unknown length has no band,
+// and takes no steps.
+spec fn Ladders.is_length_band(self, lengths: Band?, steps: Int) -> Bool {
+  band = lengths else return steps == 0
+  0 <= steps < @lengths.size and is_edge_band(band, @lengths[steps])
+}
+
+// Returns a length's band on each rung. An unknown length can't be widened.
+fn Ladders.length_bands(self, length: Length?) -> List<Band?> {
+  minutes = length else return [none]
+  @lengths.map(rung => some(edge_band(rung, minutes)))
+}
+
 // Returns whether the description is true of a session, and is made of one rung from each of its
 // ladders. This is what the claims mean by a session's own descriptions.
 pub spec fn Ladders.offers(self, traits: Traits, description: Description) -> Bool {
@@ -58,14 +71,17 @@ pub spec fn Ladders.offers(self, traits: Traits, description: Description) -> Bo
         description.place == place
           and is_start_band(description.starts, width)
           and is_edge_band(description.ages, rung)
-          and description.steps == place_steps + start_steps + age_steps
+          and @is_length_band(
+            description.lengths,
+            description.steps - place_steps - start_steps - age_steps,
+          )
       }
     }
   }
 }
 
 // Returns each way to describe a session, with the least blurred first. Among those with as many
-// steps, a narrower place comes first, and then a narrower time.
+// steps, a narrower place comes first, then a narrower time, and then a narrower length.
 pub fn Ladders.descriptions(self, traits: Traits) -> List<Description> {
   // No combination of rungs is made up, and none is left out.
   claim every description in result { @offers(traits, description) }
@@ -77,16 +93,20 @@ pub fn Ladders.descriptions(self, traits: Traits) -> List<Description> {
     every j in i..result.size { result[i].steps <= result[j].steps }
   }
 
+  length_bands = @length_bands(traits.length)
   var all = List<Description>()
   for place_steps, place in traits.places {
     for start_steps, width in @starts {
-      for age_steps, rung in @ages {
-        all.push(Description {
-          ages: edge_band(rung, traits.age),
-          starts: start_band(width, traits.start),
-          place,
-          steps: place_steps + start_steps + age_steps,
-        })
+      for length_steps, lengths in length_bands {
+        for age_steps, rung in @ages {
+          all.push(Description {
+            ages: edge_band(rung, traits.age),
+            starts: start_band(width, traits.start),
+            place,
+            lengths,
+            steps: place_steps + start_steps + length_steps + age_steps,
+          })
+        }
       }
     }
   }

@@ -25,6 +25,25 @@ test "only the ladder that's in the way is climbed" {
   }
 }
 
+test "sessions are company only in a length band that has them both" {
+  var window = window_of([visit("a", length: 14), visit("b", length: 30), visit("c", length: 15)])
+  group = window.settle_oldest() else panic("a and c lasted under half an hour")
+  expect group.description.lengths == Band { from: 0, before: 30 }
+  expect group.description.steps == 1
+  expect window.held == [visit("b", length: 30)]
+}
+
+test "sessions of unknown length are company only for each other" {
+  sessions: List<Session> = [visit("a", length: 0), visit("b"), visit("c", branch: "Harbor")]
+  var window = window_of(sessions + [visit("d", start: 60), visit("e", start: 60, length: 5)])
+  expect window.settle_oldest() is none
+
+  group = window.settle_oldest() else panic("b and c are in one city")
+  expect group.sessions == sessions[1..]
+  expect group.description.lengths is none and group.description.steps == 1
+  expect window.settle_oldest() is none
+}
+
 test "a person's own sessions aren't company, but they go out together" {
   var window = window_of([visit("a"), visit("a"), visit("b", start: 45)])
   group = window.settle_oldest() else panic("a and b began in the same hour")
