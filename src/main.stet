@@ -1,5 +1,5 @@
 // blur-sessions --ladders FILE --people N [--window N] [--keep COLUMN]... [--not-a-card TEXT]...
-//   [SESSIONS]
+//   [--minutes COLUMN] [SESSIONS]
 //
 // Prints the release on standard output, and the counts and any problems on standard error.
 import cli
@@ -15,14 +15,17 @@ import ./window { Capacity, Window }
 // Releases computer session records in look-alike groups, and withholds those that find no company.
 data Options {
   sessions: cli.FileOrDash?,  // CSV with the columns card, age, start and branch (default: stdin)
-  ladders: cli.File,  // JSON that says how ages, start times and branches widen
+  ladders: cli.File,  // JSON that says how ages, start times, branches and lengths widen
   people: People,  // the fewest different people in a released group
   window: Capacity = 1000,  // the most records to hold while looking for company
   keep: List<Text>,  // another column to publish, which isn't blurred
   not_a_card: List<Placeholder>,  // another placeholder like GUEST, whose records are withheld
+  minutes: Text?,  // a column of whole minutes, to publish as a blurred length
 }
   where people <= window, "--window is too small to hold --people",
-    not release.repeats_a_column(keep), "--keep would publish two columns with one name"
+    not release.repeats_a_column(keep), "--keep would publish two columns with one name",
+    minutes is none or not keep.any(name => release.is_length_column(name)),
+    "--keep can't name minutes_from or minutes_to when lengths are published"
 
 Options is cli.Cli {
   sessions as "SESSIONS",
@@ -30,8 +33,11 @@ Options is cli.Cli {
   people as "-k --people N",
   window as "-w --window N",
   keep as "--keep COLUMN",
-  not_a_card as "--not-a-card TEXT"
+  not_a_card as "--not-a-card TEXT",
+  minutes as "--minutes COLUMN"
 }
+
+fn Options.has_lengths(self) -> Bool { @minutes is not none }
 
 // Apart from the help, all that's printed is the header and the rows of groups.
 claim never uses Stdout except [publish_header, publish, cli.read, cli.report]
@@ -47,16 +53,16 @@ fn report_counts(read: Size, released: Size, withheld: Size) {
   warn("read {read}, released {released}, withheld {withheld}")
 }
 
-fn publish_header(keep: [Text]) {
-  claim if succeeds { io.printed() == release.header(keep).bytes }
+fn publish_header(keep: [Text], has_lengths: Bool) {
+  claim if succeeds { io.printed() == release.header(keep, has_lengths).bytes }
 
-  io.write_stdout(release.header(keep))
+  io.write_stdout(release.header(keep, has_lengths))
 }
 
-fn publish(group: Group) {
-  claim if succeeds { io.printed() == release.rows(group).bytes }
+fn publish(group: Group, has_lengths: Bool) {
+  claim if succeeds { io.printed() == release.rows(group, has_lengths).bytes }
 
-  io.write_stdout(release.rows(group))
+  io.write_stdout(release.rows(group, has_lengths))
 }
 
 spec fn groups_formed() -> Int {
@@ -85,28 +91,38 @@ fn blur(options: Options) -> Bool {
   claim never uses Log except [report_unreadable, report_counts]
 
   // Nobody is published among fewer people than the command line asked for.
-  claim before publish(group) { people_in(group.sessions) >= options.people }
+  claim before publish(group, _) { people_in(group.sessions) >= options.people }
 
   // None of those people is a placeholder.
-  claim before publish(group) {
+  claim before publish(group, _) {
     every session in group.sessions { not session.card.is_placeholder(options.not_a_card) }
   }
 
   // No kept cell gives away its own session's card.
-  claim before publish(group) {
+  claim before publish(group, _) {
     every session in group.sessions { not session.shows_card() }
   }
 
   // The header is printed once, before any group, and takes nothing from the input.
-  claim before publish_header(keep) { keep == options.keep and publish never called }
+  claim before publish_header(keep, _) { keep == options.keep and publish never called }
   claim if succeeds { publish_header.calls.size == 1 }
 
+  // The header and the rows have lengths just if they were asked for, which takes a ladder of them.
+  claim before publish_header(_, has_lengths) {
+    has_lengths == (options.minutes is not none)
+      and last ladder_file.parse returned given
+      and not (has_lengths and given.lengths.is_empty())
+  }
+
+  claim before publish(_, has_lengths) { has_lengths == options.has_lengths() }
+
   // Each line is read by the columns of the first, and keeps only those that were asked for.
-  claim before Columns.from_header(names, keep) {
+  claim before Columns.from_header(names, keep, length_name) {
     io.Reader.read_line.calls.size == 1
       and last io.Reader.read_line returned some(first)
       and first == names
       and keep == options.keep
+      and length_name == options.minutes
   }
 
   claim before Columns.parse(_, text, ladders, placeholders) {
@@ -140,7 +156,7 @@ fn blur(options: Options) -> Bool {
   }
 
   // Each group that leaves the window is published once.
-  claim before publish(group) {
+  claim before publish(group, _) {
     last Window.settle_oldest returned some(formed)
       and formed == group
       and publish.calls.size == groups_formed() - 1
@@ -157,10 +173,15 @@ fn blur(options: Options) -> Bool {
   }
 
   ladders = ladder_file.parse(io.read(options.ladders.path()))
+  has_lengths = options.has_lengths()
+  if has_lengths and ladders.lengths.is_empty() {
+    fail InvalidLadders { message: "lengths: there has to be a ladder to blur them on" }
+  }
+
   var input = io.reader_or_stdin(options.sessions?.path())
   header = input.read_line() else fail BadHeader.absent
-  columns = Columns.from_header(header, options.keep)
-  publish_header(options.keep)
+  columns = Columns.from_header(header, options.keep, options.minutes)
+  publish_header(options.keep, has_lengths)
 
   placeholders = placeholder_cards(options.not_a_card)
   var window = Window.new(ladders, options.people, options.window)
@@ -184,7 +205,7 @@ fn blur(options: Options) -> Bool {
       continue
     }
 
-    if window.add(session) is some(group) { publish(group) }
+    if window.add(session) is some(group) { publish(group, has_lengths) }
   }
 
   while not window.is_empty() {
@@ -194,7 +215,7 @@ fn blur(options: Options) -> Bool {
     invariant every held in window.held { not held.card.is_placeholder(options.not_a_card) }
     invariant every held in window.held { not held.shows_card() }
 
-    if window.settle_oldest() is some(group) { publish(group) }
+    if window.settle_oldest() is some(group) { publish(group, has_lengths) }
   }
 
   report_counts(window.read, window.released, window.withheld)

@@ -365,6 +365,162 @@ test "a kept column has to exist, and have a name of its own" with scenarios {
   })
 }
 
+const length_header = "age_from,age_to,start_from,start_before,place,minutes_from,minutes_to\n"
+
+// Runs on the town's ladders, with one for lengths too.
+fn run_with_lengths(input: Str, options: Str) -> CommandResult {
+  write_file(
+    "ladders.json",
+    """
+      \{"ages": [[0, 18, 65], [0]], "starts": ["1h", "1d"],
+      "branches": [["Oak", "City"], ["Elm", "City"]], "lengths": [[0, 15, 30, 60], [0, 30], [0]]}
+      """,
+  )
+  run_with(input, "-k 2 {options}")
+}
+
+const timed_sessions = """
+  card,age,start,branch, Used ,activity
+  2100417,34,2027-01-04T09:02,Oak,14,web
+  2100982,29,2027-01-04T09:11,Oak,60,jobs
+  2100355,31,2027-01-04T09:24,Oak, 3 ,printing
+  2100120,50,2027-01-04T09:30,Oak,95,games
+  """
+
+test "a length's band is published after the place, and before the kept columns" with scenarios {
+  with_tool(() => {
+    expect run_with_lengths(timed_sessions, "--minutes used --keep activity") == CommandResult {
+      stdout: """
+        {length_header.trim()},activity
+        {adults_at_oak},0,14,printing
+        {adults_at_oak},0,14,web
+        {adults_at_oak},60,,games
+        {adults_at_oak},60,,jobs
+
+        """,
+      stderr: "blur-sessions: read 4, released 4, withheld 0\n",
+    }
+  })
+}
+
+test "the ladder of lengths isn't used unless they're asked for" with scenarios {
+  with_tool(() => {
+    rows = ["games", "jobs", "printing", "web"].map(activity => "{adults_at_oak},{activity}\n")
+    expect run_with_lengths(timed_sessions, "--keep activity") == CommandResult {
+      stdout: "{output_header.trim()},activity\n" + rows.join(""),
+      stderr: "blur-sessions: read 4, released 4, withheld 0\n",
+    }
+  })
+}
+
+test "a step up the ladder of lengths counts as any other" with scenarios {
+  with_tool(() => {
+    input = """
+      card,age,start,branch,minutes
+      2100417,34,2027-01-04T09:02,Oak,10
+      2100982,40,2027-01-04T09:10,Oak,20
+      2100355,70,2027-01-04T09:20,Oak,12
+      2100120,50,2027-01-04T09:40,Oak,45
+      2100209,45,2027-01-04T09:50,Oak,90
+      2100764,30,2027-01-04T14:00,Oak,25
+      2100648,33,2027-01-04T15:00,Oak,50
+      """
+    expect run_with_lengths(input, "--minutes minutes") == CommandResult {
+      stdout: length_header
+        + "0,,2027-01-04T09:00,2027-01-04T10:00,Oak,0,14\n".repeat(2)
+        + "18,64,2027-01-04T00:00,2027-01-05T00:00,Oak,15,29\n".repeat(2)
+        + "{adults_at_oak},30,\n".repeat(2),
+      stderr: "blur-sessions: read 7, released 6, withheld 1\n",
+    }
+  })
+}
+
+test "unreadable minutes are withheld, and one person's lengths aren't company" with scenarios {
+  with_tool(() => {
+    input = """
+      card,age,start,branch,minutes
+      2100417,34,2027-01-04T09:02,Oak,0
+      2100417,34,2027-01-04T09:10,Oak,8
+      02100417,34,2027-01-04T09:20,Oak,14
+      2100982,41,2027-01-04T09:45,Oak,15
+      2100355,30,2027-01-04T09:46,Oak,12.5
+      2100120,30,2027-01-04T09:47,Oak,-5
+      2100764,30,2027-01-04T09:48,Oak,1441
+      2100209,30,2027-01-04T09:49,Oak,1h
+      """
+    expect run_with_lengths(input, "--minutes minutes") == CommandResult {
+      exit_code: 1,
+      stdout: length_header + "{adults_at_oak},0,29\n".repeat(4),
+      stderr: """
+        blur-sessions: line 6 is withheld: the length isn't a whole number of minutes
+        blur-sessions: line 7 is withheld: the length isn't a whole number of minutes
+        blur-sessions: line 8 is withheld: the length is over 1440 minutes
+        blur-sessions: line 9 is withheld: the length isn't a whole number of minutes
+        blur-sessions: read 8, released 4, withheld 4
+
+        """,
+    }
+  })
+}
+
+test "unknown lengths go out together, with empty cells, and never in a band" with scenarios {
+  with_tool(() => {
+    input = """
+      card,age,start,branch,minutes
+      2100982,40,2027-01-04T09:01,Oak,10
+      2100417,34,2027-01-04T09:02,Oak,
+      2100355,30,2027-01-04T09:10,Oak,1440
+      2100120,36,2027-01-04T09:20,Elm,{" "}
+      2100764,36,2027-01-05T09:20,Oak,
+      2100209,36,2027-01-05T09:25,Oak,20
+      """
+    expect run_with_lengths(input, "--minutes minutes") == CommandResult {
+      stdout: length_header
+        + "{adults_at_oak},0,\n".repeat(2)
+        + "18,64,2027-01-04T09:00,2027-01-04T10:00,City,,\n".repeat(2),
+      stderr: "blur-sessions: read 6, released 4, withheld 2\n",
+    }
+  })
+}
+
+test "lengths need a ladder" with scenarios {
+  with_tool(() => {
+    expect run_in_town("2100417,34,2027-01-04T09:02,Oak,14", "--minutes used", ",used")
+      == refusal("ladders.json: lengths: there has to be a ladder to blur them on")
+  })
+}
+
+test "the length needs one column to itself, which isn't kept" with scenarios {
+  with_tool(() => {
+    option = "--minutes"
+    expect run_with_lengths(timed_sessions, "{option} time")
+      == refusal("the header has no column named time")
+    expect run_with_lengths("used,{timed_sessions}", "{option} used")
+      == refusal("the header has more than one column named used")
+    for name in ["card", "age", "start", "START", "branch"] {
+      expect run_with_lengths(timed_sessions, "{option} {name}")
+        == refusal("the column {name} can't give the length, since it has another use")
+    }
+
+    for name in ["used", "USED"] {
+      expect run_with_lengths(timed_sessions, "{option} used --keep {name}")
+        == refusal("the column {name} can't be kept, since it could identify a visitor")
+    }
+  })
+}
+
+test "minutes_from and minutes_to can be kept only if lengths aren't published" with scenarios {
+  with_tool(() => {
+    name = each("minutes_from", "Minutes_To")
+    input = "{input_header.trim()},used,{name}\n"
+    expect run_with_lengths(input, "--keep {name}").stdout == "{output_header.trim()},{name}\n"
+    expect run_with_lengths(input, "--minutes {name}").stdout == length_header
+    expect run_with_lengths(input, "--minutes used --keep {name}") == refusal(
+      "--keep can't name minutes_from or minutes_to when lengths are published (see --help)"
+    )
+  })
+}
+
 type FewPeople = Int where 2 <= it <= 4
 type SpareRoom = Int where 0 <= it <= 12
 

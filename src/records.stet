@@ -4,7 +4,7 @@ import csv
 import ./calendar
 import ./card { Card, is_rewritten_number }
 import ./ladders { Ladders }
-import ./session { Age, Session, Traits, Years }
+import ./session { Age, Length, Session, Traits, Years }
 
 pub type BadHeader =
   | absent
@@ -12,6 +12,7 @@ pub type BadHeader =
   | missing_column(Text)
   | repeated_column(Text)
   | private_column(Text)
+  | not_a_length(Text)
 
 pub fn BadHeader.message(self) -> Text {
   match self {
@@ -20,6 +21,7 @@ pub fn BadHeader.message(self) -> Text {
     :missing_column(name) => "the header has no column named {name}"
     :repeated_column(name) => "the header has more than one column named {name}"
     :private_column(name) => "the column {name} can't be kept, since it could identify a visitor"
+    :not_a_length(name) => "the column {name} can't give the length, since it has another use"
   }
 }
 
@@ -33,16 +35,31 @@ pub table BadRecord | message: Str {
   impossible_age    | "the age is over 120"
   bad_start         | "the start isn't a local time like 2027-01-07T09:05"
   unknown_branch    | "the branch isn't on the ladders"
+  bad_minutes       | "the length isn't a whole number of minutes"
+  too_long          | "the length is over 1440 minutes"
   card_in_kept_cell | "a kept cell holds its card number"
 }
 
 // Where each column is in a record.
-pub type Columns { count: Size, card: Size, age: Size, start: Size, branch: Size, kept: List<Size> }
+pub type Columns {
+  count: Size,
+  card: Size,
+  age: Size,
+  start: Size,
+  branch: Size,
+  length: Size?,
+  kept: List<Size>,
+}
   claim every at in [@card, @age, @start, @branch] + @kept { at < @count }
 
   // Neither the card nor anything that has to be blurred is published as it is.
   claim every at in @kept {
     at != @card and at != @age and at != @start and at != @branch
+  }
+
+  // The length has a column to itself, which isn't published as it is either.
+  claim if @length is some(at) {
+    at < @count and not ([@card, @age, @start, @branch] + @kept).has(at)
   }
 
 // Returns whether this column has the name, and no other does.
@@ -51,7 +68,7 @@ spec fn is_only_column(names: [Text], column: Int, wanted: Str) -> Bool {
     and every at, name in names { (column_key(name) == column_key(wanted)) == (at == column) }
 }
 
-pub fn Columns.from_header(line: [u8], keep: [Text] = []) -> Columns {
+pub fn Columns.from_header(line: [u8], keep: [Text] = [], length_name: Text? = none) -> Columns {
   claim if succeeds {
     split_cells(line) is some(names)
       and result.count == names.size
@@ -59,13 +76,20 @@ pub fn Columns.from_header(line: [u8], keep: [Text] = []) -> Columns {
       and is_only_column(names, result.age, "age")
       and is_only_column(names, result.start, "start")
       and is_only_column(names, result.branch, "branch")
+      and (result.length is none) == (length_name is none)
+      and (if result.length is some(at) and length_name is some(name) {
+        is_only_column(names, at, name)
+      })
       and result.kept.size == keep.size
       and every at, name in keep { is_only_column(names, result.kept[at], name) }
   }
 
   // A file with no header has a record here, so a refusal mustn't repeat any of it.
-  claim if fails BadHeader.missing_column(name) | :repeated_column(name) | :private_column(name) {
-    keep.has(name) or name is "card" | "age" | "start" | "branch"
+  claim if fails BadHeader.missing_column(name)
+      | :repeated_column(name)
+      | :private_column(name)
+      | :not_a_length(name) {
+    keep.has(name) or length_name == name or name is "card" | "age" | "start" | "branch"
   }
 
   names = split_cells(line) else fail BadHeader.not_csv
@@ -74,14 +98,30 @@ pub fn Columns.from_header(line: [u8], keep: [Text] = []) -> Columns {
   start = find_column(names, "start")
   branch = find_column(names, "branch")
 
+  var length: Size? = none
+  if length_name is some(name) {
+    at = find_column(names, name)
+    if [card, age, start, branch].has(at) { fail BadHeader.not_a_length(name) }
+    length = at
+  }
+
   var kept = List<Size>()
   for name in keep {
     at = find_column(names, name)
-    if [card, age, start, branch].has(at) { fail BadHeader.private_column(name) }
+    if [card, age, start, branch].has(at) or length == at { fail BadHeader.private_column(name) }
     kept.push(at)
   }
 
-  Columns { count: names.size, card, age, start, branch, kept }
+  Columns { count: names.size, card, age, start, branch, length, kept }
+}
+
+// Returns whether a record has this length. It's unknown only if there's no cell, or that's empty.
+spec fn Columns.gives_length(self, cells: [Text], length: Length?) -> Bool {
+  at = @length else return length is none
+  cell = cells.get(at) else return false
+  text = cell.trim()
+  minutes = length else return text.is_empty()
+  text.parse_digits(10) is some(number) and number == minutes
 }
 
 pub fn Columns.parse(self, line: [u8], ladders: Ladders, placeholders: Set<Card>) -> Session {
@@ -95,6 +135,7 @@ pub fn Columns.parse(self, line: [u8], ladders: Ladders, placeholders: Set<Card>
       and parse_age(cells[@age].trim()) == result.traits.age
       and calendar.parse(cells[@start].trim()) == result.traits.start
       and ladders.branches.get(cells[@branch].trim()) == result.traits.places
+      and @gives_length(cells, result.traits.length)
       and result.kept == @kept.map(at => cells[at])
       and not result.shows_card()
   }
@@ -109,6 +150,7 @@ pub fn Columns.parse(self, line: [u8], ladders: Ladders, placeholders: Set<Card>
       and years <= 120
       and calendar.parse(cells[@start].trim()) is not none
       and ladders.branches.has(cells[@branch].trim())
+      and (any length: Length? { @gives_length(cells, length) })
       and not @kept.any(at => card.is_shown_in(cells[at])) {
     succeeds
   }
@@ -123,9 +165,10 @@ pub fn Columns.parse(self, line: [u8], ladders: Ladders, placeholders: Set<Card>
   age = Age.of(years) else fail BadRecord.impossible_age
   start = calendar.parse(cells[@start].trim()) else fail BadRecord.bad_start
   places = ladders.branches.get(cells[@branch].trim()) else fail BadRecord.unknown_branch
+  length = if @length is some(at) { parse_length(cells[at].trim()) } else { none }
   kept = @kept.map(at => cells[at])
   if kept.any(cell => card.is_shown_in(cell)) { fail BadRecord.card_in_kept_cell }
-  Session { card, traits: Traits { age, start, places }, kept }
+  Session { card, traits: Traits { age, start, places, length }, kept }
 }
 
 // A record is one line. If a cell could span lines, a stray quote would swallow the records after
@@ -147,3 +190,18 @@ fn find_column(names: [Text], wanted: Str) -> Size {
 }
 
 fn parse_age(text: Str) -> Years? { Years.of(try text.parse_digits(10)) }
+
+// Returns none for an empty cell, which a computer that crashed leaves.
+fn parse_length(text: Str) -> Length? {
+  if text.is_empty() { return none }
+  minutes = text.parse_digits(10) else {
+    // Digits alone are refused only if there are too many to hold.
+    fail if text.bytes.all(byte => byte.is_digit()) {
+      BadRecord.too_long
+    } else {
+      BadRecord.bad_minutes
+    }
+  }
+
+  some(Length.of(minutes) else fail BadRecord.too_long)
+}

@@ -67,6 +67,21 @@ test "a record that can't be read says why" {
   expect parsed("a1,{age},2027-01-07T09:05,Central") fails :bad_age
 }
 
+// Returns the length of a session whose `used` column has this cell.
+fn length_from_minutes(cell: Str) -> Length? {
+  columns = Columns.from_header("card,age,start,branch, USED", [], "Used ")
+  line = "a1,30,2027-01-07T09:05,Central,{cell}"
+  columns.parse(line, sample_ladders(), placeholder_cards()).traits.length
+}
+
+test "minutes are a whole number from 0 to 1440, or unknown" {
+  expect length_from_minutes("0") == 0
+  expect length_from_minutes(each("1440", " 1440 ", `"1440"`, "0000000000000000000001440")) == 1440
+  expect length_from_minutes(each("", " ", `""`)) is none
+  expect length_from_minutes(each("1441", "99999999999999999999")) fails :too_long
+  expect length_from_minutes(each("-1", "+1", "1.0", "1 2", "1h", "N/A")) fails :bad_minutes
+}
+
 test "a damaged record is read or refused, and never panics" (position: u16, new_byte: u8?) {
   var line = copy `"a-1",30,2027-01-07T09:05:00,Central`.bytes
   index = Int(position) % line.size

@@ -5,11 +5,15 @@ import csv
 import ./calendar
 import ./group { Group }
 import ./records { column_key }
-import ./session { Description, Years }
+import ./session { Band, Description, Length, Years }
 
 const description_columns: List<Text> = [
   "age_from", "age_to", "start_from", "start_before", "place",
 ]
+
+const length_columns: List<Text> = ["minutes_from", "minutes_to"]
+
+pub fn is_length_column(name: Str) -> Bool { length_columns.has(column_key(name)) }
 
 // Returns whether keeping these columns would give the release two with the same name.
 pub fn repeats_a_column(keep: [Text]) -> Bool {
@@ -17,37 +21,49 @@ pub fn repeats_a_column(keep: [Text]) -> Bool {
   Set.of(names).size < names.size
 }
 
-pub fn header(keep: [Text]) -> Text { as_csv([description_columns + keep]) }
+pub fn header(keep: [Text], has_lengths: Bool) -> Text {
+  blurred = if has_lengths { description_columns + length_columns } else { description_columns }
+  as_csv([blurred + keep])
+}
 
-pub fn rows(group: Group) -> Text { as_csv(row_cells(group)) }
+pub fn rows(group: Group, has_lengths: Bool) -> Text { as_csv(row_cells(group, has_lengths)) }
 
 // Returns a row for each of the group's sessions. They're sorted, because the order in which they
 // arrived would tell more about their start times than the band does.
-fn row_cells(group: Group) -> List<List<Text>> {
+fn row_cells(group: Group, has_lengths: Bool) -> List<List<Text>> {
   claim is_permutation(
     result,
-    group.sessions.map(session => description_cells(group.description) + session.kept),
+    group.sessions.map(session => blurred_cells(group.description, has_lengths) + session.kept),
   )
   claim result.sorted((a, b) => a < b)
 
-  shared_cells = description_cells(group.description)
+  shared_cells = blurred_cells(group.description, has_lengths)
   lines = group.sessions.map(session => shared_cells + session.kept)
   proof rows_can_be_sorted(lines)
   lines.sorted()
 }
 
-// Whose sessions they are, their true ages, starts and branches, and the order in which they came
-// make no difference to what's published.
-pub proof fn rows_tell_nothing_more(a: Group, b: Group) {
+// Whose sessions they are, their true ages, starts, branches and lengths, and the order in which
+// they came make no difference to what's published.
+pub proof fn rows_tell_nothing_more(a: Group, b: Group, has_lengths: Bool) {
   require a.description == b.description
   require is_permutation(
     a.sessions.map(session => session.kept),
     b.sessions.map(session => session.kept),
   )
 
-  claim rows(a) == rows(b)
+  claim rows(a, has_lengths) == rows(b, has_lengths)
 
-  same_kept_cells_same_rows(a, b)
+  same_kept_cells_same_rows(a, b, has_lengths)
+}
+
+fn blurred_cells(description: Description, has_lengths: Bool) -> List<Text> {
+  claim result
+    == description_cells(description)
+      + if has_lengths { length_cells(description.lengths) } else { [] }
+
+  cells = description_cells(description)
+  if has_lengths { cells + length_cells(description.lengths) } else { cells }
 }
 
 fn description_cells(description: Description) -> List<Text> {
@@ -72,6 +88,22 @@ fn description_cells(description: Description) -> List<Text> {
     starts.before.map(minute => calendar.format(minute)) else "",
     description.place,
   ]
+}
+
+fn length_cells(lengths: Band?) -> List<Text> {
+  claim result.size == length_columns.size
+  claim if lengths is none { result[0] == "" and result[1] == "" }
+
+  // A reader who takes these as the first and last minutes finds just those of the band.
+  claim every length: Length {
+    (lengths is some(band) and band.includes(length))
+      == (result[0].to_int() is some(first)
+        and first <= length
+        and (result[1] == "" or (result[1].to_int() is some(last) and length <= last)))
+  }
+
+  band = lengths else return ["", ""]
+  ["{band.from}", band.before.map(minutes => "{minutes - 1}") else ""]
 }
 
 // The public will open this in spreadsheets, so no cell may run as a formula.

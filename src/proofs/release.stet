@@ -13,24 +13,24 @@ proof fn rows_have_one_order(a: [List<Text>], b: [List<Text>]) {
   permutation_sorted(a, b, (x, y) => x < y)
 }
 
-proof fn same_kept_cells_same_rows(a: Group, b: Group) {
+proof fn same_kept_cells_same_rows(a: Group, b: Group, has_lengths: Bool) {
   require a.description == b.description
   require is_permutation(
     a.sessions.map(session => session.kept),
     b.sessions.map(session => session.kept),
   )
-  claim row_cells(a) == row_cells(b)
+  claim row_cells(a, has_lengths) == row_cells(b, has_lengths)
 
-  shared_cells = description_cells(a.description)
+  shared_cells = blurred_cells(a.description, has_lengths)
   (kept_a, kept_b) =
     (a.sessions.map(session => session.kept), b.sessions.map(session => session.kept))
-  prove a.sessions.map(session => description_cells(a.description) + session.kept)
+  prove a.sessions.map(session => blurred_cells(a.description, has_lengths) + session.kept)
     == kept_a.map(kept => shared_cells + kept)
-  prove b.sessions.map(session => description_cells(b.description) + session.kept)
+  prove b.sessions.map(session => blurred_cells(b.description, has_lengths) + session.kept)
     == kept_b.map(kept => shared_cells + kept)
   prove is_permutation(
     kept_a.map(kept => shared_cells + kept),
     kept_b.map(kept => shared_cells + kept),
   )
-  rows_have_one_order(row_cells(a), row_cells(b))
+  rows_have_one_order(row_cells(a, has_lengths), row_cells(b, has_lengths))
 }
