@@ -5,6 +5,7 @@ import time
 // width begins on the hour, at midnight or on a Monday, as a reader would expect.
 pub type Minute = Size
 
+pub const ms_per_minute = 60_000
 pub const minutes_per_hour = 60
 pub const minutes_per_day = 24 * minutes_per_hour
 
@@ -13,12 +14,15 @@ const days_in_400_years = 146_097
 
 // Reads a time such as 2027-01-07T09:05 or 2027-01-07 09:05:30, and returns the minute that it's
 // in.
-pub fn parse(text: Str) -> Minute? {
+pub fn parse(text: Str) -> Minute? { (try parse_ms(text)) / ms_per_minute }
+
+// Reads the same times, and returns the milliseconds since 0001-01-01T00:00.
+pub fn parse_ms(text: Str) -> Size? {
   (day_text, rest) = text.cut(if text.has('T') { 'T' } else { ' ' })
   day = try time.Date.parse(day_text)
   clock = try time.TimeOfDay.parse(try rest)
   days = day.day_number() - first_day
-  Minute.of(days * minutes_per_day + clock.hour * minutes_per_hour + clock.minute)
+  Size.of(days * minutes_per_day * ms_per_minute + clock.ms_since_midnight())
 }
 
 // Writes a minute as 2027-01-07T09:05.

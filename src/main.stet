@@ -1,5 +1,5 @@
 // blur-sessions --ladders FILE --people N [--window N] [--keep COLUMN]... [--not-a-card TEXT]...
-//   [--minutes COLUMN] [SESSIONS]
+//   [--minutes COLUMN | --end COLUMN] [SESSIONS]
 //
 // Prints the release on standard output, and the counts and any problems on standard error.
 import cli
@@ -8,7 +8,7 @@ import system
 import ./card { Card, Placeholder, placeholder_cards }
 import ./group { Group, People, people_in }
 import ./ladder_file { InvalidLadders }
-import ./records { BadHeader, BadRecord, Columns }
+import ./records { BadHeader, BadRecord, Columns, LengthSource }
 import ./release
 import ./window { Capacity, Window }
 
@@ -21,10 +21,12 @@ data Options {
   keep: List<Text>,  // another column to publish, which isn't blurred
   not_a_card: List<Placeholder>,  // another placeholder like GUEST, whose records are withheld
   minutes: Text?,  // a column of whole minutes, to publish as a blurred length
+  end: Text?,  // a column of end times, to publish as a blurred length
 }
   where people <= window, "--window is too small to hold --people",
     not release.repeats_a_column(keep), "--keep would publish two columns with one name",
-    minutes is none or not keep.any(name => release.is_length_column(name)),
+    minutes is none or end is none, "--minutes and --end can't both be given",
+    (minutes is none and end is none) or not keep.any(name => release.is_length_column(name)),
     "--keep can't name minutes_from or minutes_to when lengths are published"
 
 Options is cli.Cli {
@@ -34,10 +36,19 @@ Options is cli.Cli {
   window as "-w --window N",
   keep as "--keep COLUMN",
   not_a_card as "--not-a-card TEXT",
-  minutes as "--minutes COLUMN"
+  minutes as "--minutes COLUMN",
+  end as "--end COLUMN"
 }
 
-fn Options.has_lengths(self) -> Bool { @minutes is not none }
+fn Options.lengths(self) -> LengthSource? {
+  claim (result is none) == (@minutes is none and @end is none)
+  claim if result is some(source) {
+    source.name == if source.form is :minutes { @minutes } else { @end }
+  }
+
+  if @minutes is some(name) { return LengthSource { form: :minutes, name } }
+  LengthSource { form: :end, name: try @end }
+}
 
 // Apart from the help, all that's printed is the header and the rows of groups.
 claim never uses Stdout except [publish_header, publish, cli.read, cli.report]
@@ -109,20 +120,20 @@ fn blur(options: Options) -> Bool {
 
   // The header and the rows have lengths just if they were asked for, which takes a ladder of them.
   claim before publish_header(_, has_lengths) {
-    has_lengths == (options.minutes is not none)
+    has_lengths == (options.lengths() is not none)
       and last ladder_file.parse returned given
       and not (has_lengths and given.lengths.is_empty())
   }
 
-  claim before publish(_, has_lengths) { has_lengths == options.has_lengths() }
+  claim before publish(_, has_lengths) { has_lengths == (options.lengths() is not none) }
 
   // Each line is read by the columns of the first, and keeps only those that were asked for.
-  claim before Columns.from_header(names, keep, length_name) {
+  claim before Columns.from_header(names, keep, source) {
     io.Reader.read_line.calls.size == 1
       and last io.Reader.read_line returned some(first)
       and first == names
       and keep == options.keep
-      and length_name == options.minutes
+      and source == options.lengths()
   }
 
   claim before Columns.parse(_, text, ladders, placeholders) {
@@ -173,14 +184,15 @@ fn blur(options: Options) -> Bool {
   }
 
   ladders = ladder_file.parse(io.read(options.ladders.path()))
-  has_lengths = options.has_lengths()
+  lengths = options.lengths()
+  has_lengths = lengths is not none
   if has_lengths and ladders.lengths.is_empty() {
     fail InvalidLadders { message: "lengths: there has to be a ladder to blur them on" }
   }
 
   var input = io.reader_or_stdin(options.sessions?.path())
   header = input.read_line() else fail BadHeader.absent
-  columns = Columns.from_header(header, options.keep, options.minutes)
+  columns = Columns.from_header(header, options.keep, lengths)
   publish_header(options.keep, has_lengths)
 
   placeholders = placeholder_cards(options.not_a_card)

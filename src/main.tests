@@ -483,16 +483,53 @@ test "unknown lengths go out together, with empty cells, and never in a band" wi
   })
 }
 
+test "a length can be the time to an end, even past midnight" with scenarios {
+  with_tool(() => {
+    input = """
+      card,age,start,end,branch
+      2100417,34,2027-01-04 09:02:30,2027-01-04 09:32:10,Oak
+      2100982,29,2027-01-04T09:10,2027-01-04T09:25,Oak
+      2100355,31,2027-01-04 09:40:30,2027-01-04 09:40:10,Oak
+      2100120,50,2027-01-04T09:41,2027-01-04T09:41,Oak
+      2100764,45,2027-01-04T09:42,2027-01-04 09:56:59,Oak
+      2100209,22,2027-01-04T23:30,2027-01-05T00:30,Oak
+      2100648,24,2027-01-04T23:45,2027-01-05 23:45:59,Oak
+      2100533,26,2027-01-04T23:50,2027-01-05T23:51,Oak
+      """
+    expect run_with_lengths(input, "--end end") == CommandResult {
+      exit_code: 1,
+      stdout: length_header
+        + "{adults_at_oak},15,29\n".repeat(2)
+        + "{adults_at_oak},0,14\n".repeat(2)
+        + "18,64,2027-01-04T23:00,2027-01-05T00:00,Oak,60,\n".repeat(2),
+      stderr: """
+        blur-sessions: line 4 is withheld: the end is before the start
+        blur-sessions: line 9 is withheld: the length is over 1440 minutes
+        blur-sessions: read 8, released 6, withheld 2
+
+        """,
+    }
+  })
+}
+
+test "lengths come from minutes or from an end, and not both" with scenarios {
+  with_tool(() => {
+    expect run_with_lengths(timed_sessions, "--minutes used --end {each("used", "activity")}")
+      == refusal("--minutes and --end can't both be given (see --help)")
+  })
+}
+
 test "lengths need a ladder" with scenarios {
   with_tool(() => {
-    expect run_in_town("2100417,34,2027-01-04T09:02,Oak,14", "--minutes used", ",used")
+    option = each("--minutes", "--end")
+    expect run_in_town("2100417,34,2027-01-04T09:02,Oak,14", "{option} used", ",used")
       == refusal("ladders.json: lengths: there has to be a ladder to blur them on")
   })
 }
 
 test "the length needs one column to itself, which isn't kept" with scenarios {
   with_tool(() => {
-    option = "--minutes"
+    option = each("--minutes", "--end")
     expect run_with_lengths(timed_sessions, "{option} time")
       == refusal("the header has no column named time")
     expect run_with_lengths("used,{timed_sessions}", "{option} used")
@@ -511,11 +548,12 @@ test "the length needs one column to itself, which isn't kept" with scenarios {
 
 test "minutes_from and minutes_to can be kept only if lengths aren't published" with scenarios {
   with_tool(() => {
+    option = each("--minutes", "--end")
     name = each("minutes_from", "Minutes_To")
     input = "{input_header.trim()},used,{name}\n"
     expect run_with_lengths(input, "--keep {name}").stdout == "{output_header.trim()},{name}\n"
-    expect run_with_lengths(input, "--minutes {name}").stdout == length_header
-    expect run_with_lengths(input, "--minutes used --keep {name}") == refusal(
+    expect run_with_lengths(input, "{option} {name}").stdout == length_header
+    expect run_with_lengths(input, "{option} used --keep {name}") == refusal(
       "--keep can't name minutes_from or minutes_to when lengths are published (see --help)"
     )
   })

@@ -36,9 +36,19 @@ pub table BadRecord | message: Str {
   bad_start         | "the start isn't a local time like 2027-01-07T09:05"
   unknown_branch    | "the branch isn't on the ladders"
   bad_minutes       | "the length isn't a whole number of minutes"
+  bad_end           | "the end isn't a local time like 2027-01-07T09:05"
+  end_before_start  | "the end is before the start"
   too_long          | "the length is over 1440 minutes"
   card_in_kept_cell | "a kept cell holds its card number"
 }
+
+// Some booking systems export a session's minutes, and others its end time.
+pub type LengthForm = minutes | end
+
+// The column that was named for the lengths.
+pub data LengthSource { form: LengthForm, name: Text }
+
+data LengthColumn { form: LengthForm, at: Size }
 
 // Where each column is in a record.
 pub type Columns {
@@ -47,7 +57,7 @@ pub type Columns {
   age: Size,
   start: Size,
   branch: Size,
-  length: Size?,
+  length: LengthColumn?,
   kept: List<Size>,
 }
   claim every at in [@card, @age, @start, @branch] + @kept { at < @count }
@@ -58,8 +68,8 @@ pub type Columns {
   }
 
   // The length has a column to itself, which isn't published as it is either.
-  claim if @length is some(at) {
-    at < @count and not ([@card, @age, @start, @branch] + @kept).has(at)
+  claim if @length is some(column) {
+    column.at < @count and not ([@card, @age, @start, @branch] + @kept).has(column.at)
   }
 
 // Returns whether this column has the name, and no other does.
@@ -68,7 +78,11 @@ spec fn is_only_column(names: [Text], column: Int, wanted: Str) -> Bool {
     and every at, name in names { (column_key(name) == column_key(wanted)) == (at == column) }
 }
 
-pub fn Columns.from_header(line: [u8], keep: [Text] = [], length_name: Text? = none) -> Columns {
+pub fn Columns.from_header(
+  line: [u8],
+  keep: [Text] = [],
+  lengths: LengthSource? = none,
+) -> Columns {
   claim if succeeds {
     split_cells(line) is some(names)
       and result.count == names.size
@@ -76,9 +90,9 @@ pub fn Columns.from_header(line: [u8], keep: [Text] = [], length_name: Text? = n
       and is_only_column(names, result.age, "age")
       and is_only_column(names, result.start, "start")
       and is_only_column(names, result.branch, "branch")
-      and (result.length is none) == (length_name is none)
-      and (if result.length is some(at) and length_name is some(name) {
-        is_only_column(names, at, name)
+      and (result.length is none) == (lengths is none)
+      and (if result.length is some(column) and lengths is some(source) {
+        column.form == source.form and is_only_column(names, column.at, source.name)
       })
       and result.kept.size == keep.size
       and every at, name in keep { is_only_column(names, result.kept[at], name) }
@@ -89,7 +103,7 @@ pub fn Columns.from_header(line: [u8], keep: [Text] = [], length_name: Text? = n
       | :repeated_column(name)
       | :private_column(name)
       | :not_a_length(name) {
-    keep.has(name) or length_name == name or name is "card" | "age" | "start" | "branch"
+    keep.has(name) or lengths?.name == name or name is "card" | "age" | "start" | "branch"
   }
 
   names = split_cells(line) else fail BadHeader.not_csv
@@ -98,17 +112,20 @@ pub fn Columns.from_header(line: [u8], keep: [Text] = [], length_name: Text? = n
   start = find_column(names, "start")
   branch = find_column(names, "branch")
 
-  var length: Size? = none
-  if length_name is some(name) {
-    at = find_column(names, name)
-    if [card, age, start, branch].has(at) { fail BadHeader.not_a_length(name) }
-    length = at
+  var length: LengthColumn? = none
+  if lengths is some(source) {
+    at = find_column(names, source.name)
+    if [card, age, start, branch].has(at) { fail BadHeader.not_a_length(source.name) }
+    length = LengthColumn { form: source.form, at }
   }
 
   var kept = List<Size>()
   for name in keep {
     at = find_column(names, name)
-    if [card, age, start, branch].has(at) or length == at { fail BadHeader.private_column(name) }
+    if [card, age, start, branch].has(at) or length?.at == at {
+      fail BadHeader.private_column(name)
+    }
+
     kept.push(at)
   }
 
@@ -117,11 +134,16 @@ pub fn Columns.from_header(line: [u8], keep: [Text] = [], length_name: Text? = n
 
 // Returns whether a record has this length. It's unknown only if there's no cell, or that's empty.
 spec fn Columns.gives_length(self, cells: [Text], length: Length?) -> Bool {
-  at = @length else return length is none
-  cell = cells.get(at) else return false
-  text = cell.trim()
-  minutes = length else return text.is_empty()
-  text.parse_digits(10) is some(number) and number == minutes
+  column = @length else return length is none
+  cell = cells.get(column.at) else return false
+  minutes = length else return cell.trim().is_empty()
+  match column.form {
+    :minutes => cell.trim().parse_digits(10) is some(number) and number == minutes
+    :end => cells.get(@start) is some(start_cell)
+      and calendar.parse_ms(start_cell.trim()) is some(start)
+      and calendar.parse_ms(cell.trim()) is some(end)
+      and start + minutes * 60_000 <= end < start + (minutes + 1) * 60_000
+  }
 }
 
 pub fn Columns.parse(self, line: [u8], ladders: Ladders, placeholders: Set<Card>) -> Session {
@@ -165,7 +187,12 @@ pub fn Columns.parse(self, line: [u8], ladders: Ladders, placeholders: Set<Card>
   age = Age.of(years) else fail BadRecord.impossible_age
   start = calendar.parse(cells[@start].trim()) else fail BadRecord.bad_start
   places = ladders.branches.get(cells[@branch].trim()) else fail BadRecord.unknown_branch
-  length = if @length is some(at) { parse_length(cells[at].trim()) } else { none }
+  length = if @length is some(column) {
+    parse_length(column.form, cells[column.at].trim(), cells[@start].trim())
+  } else {
+    none
+  }
+
   kept = @kept.map(at => cells[at])
   if kept.any(cell => card.is_shown_in(cell)) { fail BadRecord.card_in_kept_cell }
   Session { card, traits: Traits { age, start, places, length }, kept }
@@ -192,16 +219,27 @@ fn find_column(names: [Text], wanted: Str) -> Size {
 fn parse_age(text: Str) -> Years? { Years.of(try text.parse_digits(10)) }
 
 // Returns none for an empty cell, which a computer that crashed leaves.
-fn parse_length(text: Str) -> Length? {
+fn parse_length(form: LengthForm, text: Str, start: Str) -> Length? {
   if text.is_empty() { return none }
-  minutes = text.parse_digits(10) else {
-    // Digits alone are refused only if there are too many to hold.
-    fail if text.bytes.all(byte => byte.is_digit()) {
-      BadRecord.too_long
-    } else {
-      BadRecord.bad_minutes
-    }
+  minutes = match form {
+    :minutes => parse_minutes(text)
+    :end => minutes_between(start, text)
   }
 
   some(Length.of(minutes) else fail BadRecord.too_long)
+}
+
+fn parse_minutes(text: Str) -> Int {
+  if text.parse_digits(10) is some(minutes) { return minutes }
+
+  // Digits alone are refused only if there are too many to hold.
+  if text.bytes.all(byte => byte.is_digit()) { fail BadRecord.too_long }
+  fail BadRecord.bad_minutes
+}
+
+fn minutes_between(start: Str, end: Str) -> Int {
+  start_ms = calendar.parse_ms(start) else fail BadRecord.bad_start
+  end_ms = calendar.parse_ms(end) else fail BadRecord.bad_end
+  if end_ms < start_ms { fail BadRecord.end_before_start }
+  (end_ms - start_ms) / calendar.ms_per_minute
 }

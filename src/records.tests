@@ -68,11 +68,16 @@ test "a record that can't be read says why" {
 }
 
 // Returns the length of a session whose `used` column has this cell.
-fn length_from_minutes(cell: Str) -> Length? {
-  columns = Columns.from_header("card,age,start,branch, USED", [], "Used ")
-  line = "a1,30,2027-01-07T09:05,Central,{cell}"
+fn length_from(form: LengthForm, cell: Str, start: Str) -> Length? {
+  source = LengthSource { form, name: "Used " }
+  columns = Columns.from_header("card,age,start,branch, USED", [], source)
+  line = "a1,30,{start},Central,{cell}"
   columns.parse(line, sample_ladders(), placeholder_cards()).traits.length
 }
+
+fn length_from_minutes(cell: Str) -> Length? { length_from(:minutes, cell, "2027-01-07T09:05") }
+
+fn length_between(start: Str, end: Str) -> Length? { length_from(:end, end, start) }
 
 test "minutes are a whole number from 0 to 1440, or unknown" {
   expect length_from_minutes("0") == 0
@@ -80,6 +85,27 @@ test "minutes are a whole number from 0 to 1440, or unknown" {
   expect length_from_minutes(each("", " ", `""`)) is none
   expect length_from_minutes(each("1441", "99999999999999999999")) fails :too_long
   expect length_from_minutes(each("-1", "+1", "1.0", "1 2", "1h", "N/A")) fails :bad_minutes
+}
+
+test "the time to an end counts seconds, and is rounded down" {
+  start = " 2027-12-31 09:02:30 "
+  expect length_between(start, each("2027-12-31T09:02:30", "2027-12-31T09:03:29")) == 0
+  expect length_between(start, each(" 2027-12-31 09:32:10 ", "2027-12-31T09:32")) == 29
+  expect length_between(start, "2027-12-31T09:32:30") == 30
+  expect length_between(start, each("2028-01-01T09:02:30", "2028-01-01T09:03:29")) == 1440
+  expect length_between(start, each("", " ")) is none
+  expect length_between("2028-02-28T23:59", "2028-02-29T00:01") == 2
+  expect length_between("2027-01-07T09:00:00.9", "2027-01-07T09:30:00.1") == 29
+}
+
+test "an end that can't be read says why" {
+  start = "2027-12-31 09:02:30.5"
+  early =
+    each("2027-12-31T09:02:30.4", "2027-12-31T09:02:29", "2027-12-31T09:02", "0001-01-01T00:00")
+  expect length_between(start, early) fails :end_before_start
+  expect length_between(start, each("2028-01-01T09:03:30.5", "9999-12-31T23:59")) fails :too_long
+  expect length_between(start, each("30", "09:32", "2027-12-31T09:32:00Z")) fails :bad_end
+  expect length_between("09:02", "") fails :bad_start
 }
 
 test "a damaged record is read or refused, and never panics" (position: u16, new_byte: u8?) {
