@@ -562,17 +562,24 @@ test "minutes_from and minutes_to can be kept only if lengths aren't published" 
 type FewPeople = Int where 2 <= it <= 4
 type SpareRoom = Int where 0 <= it <= 12
 
-fn expect_model(library: model.Library, visits: [model.Visit], people: Int, window: Int) {
-  expected = library.outcome(visits, people, window)
-  unreadable = expected.unreadable_lines
+fn expect_model(
+  library: model.Library,
+  visits: [model.Visit],
+  people: Int,
+  window: Int,
+  timing: model.Timing = :ignored,
+) {
+  expected = library.outcome(visits, people, window, timing)
+  unreadable = expected.problems
   counts = "read {visits.size}, released {expected.rows.size}, withheld {expected.withheld + unreadable.size}"
 
   write_file("ladders.json", library.ladder_file())
-  options = "-k {people} -w {window} --keep number --not-a-card STAFF"
+  options = "-k {people} -w {window} --keep number --not-a-card STAFF {timing.option}"
+  header = if timing is :ignored { output_header } else { length_header }
   expect run_with(library.input(visits), options) == CommandResult {
     exit_code: if unreadable.is_empty() { 0 } else { 1 },
-    stdout: "{output_header.trim()},number\n" + expected.rows.map(row => "{row}\n").join(""),
-    stderr: report_of(unreadable, library.flaw.reason, counts),
+    stdout: "{header.trim()},number\n" + expected.rows.map(row => "{row}\n").join(""),
+    stderr: (unreadable + [counts]).map(message => "blur-sessions: {message}\n").join(""),
   }
 }
 
@@ -591,6 +598,50 @@ test "they match the model's on any ladders, and over several days" (
   spare_room: SpareRoom,
 ) with scenarios {
   with_tool(() => expect_model(library, visits, people, people + spare_room))
+}
+
+test "they match the model's with lengths too" (
+  library: model.Library,
+  visits: List<model.Visit>,
+  people: FewPeople,
+  spare_room: SpareRoom,
+) with scenarios {
+  with_tool(
+    () => for timing in [model.Timing.minutes, model.Timing.end] {
+      expect_model(model.Library {}, visits, people, people + spare_room, timing)
+      expect_model(library, visits, people, people + spare_room, timing)
+    }
+  )
+}
+
+// The first minute of each of the town's narrowest bands, and the first that's unreadable.
+const length_edges = [0, 15, 30, 60, 1441]
+
+// A session whose length is in one of those bands. Each offset picks a length there.
+data Retimed { visitor: u8, is_at_oak: Bool, band: u8, offsets: [u16; 2] }
+
+fn retimed_input(sessions: [Retimed], version: Size) -> Text {
+  var input = "{input_header.trim()},minutes,number\n"
+  for number, session in sessions {
+    (first, before) = (length_edges[session.band % 4], length_edges[session.band % 4 + 1])
+    minutes = first + session.offsets[version] % (before - first)
+    branch = if session.is_at_oak { "Oak" } else { "Elm" }
+    input.add("c{session.visitor % 5},30,2027-01-04T09:00,{branch},{minutes},{number}\n")
+  }
+
+  input
+}
+
+test "changing lengths within their narrowest bands changes nothing that's printed" (
+  sessions: List<Retimed>,
+  spare_room: SpareRoom,
+) with scenarios {
+  with_tool(() => {
+    options = "-w {2 + spare_room} --minutes minutes --keep number"
+    found = run_with_lengths(retimed_input(sessions, 0), options)
+    expect found.exit_code == 0
+    expect run_with_lengths(retimed_input(sessions, 1), options) == found
+  })
 }
 
 // Drawn cases might miss one of these, or release nothing in it.

@@ -27,9 +27,28 @@ pub table Age | years: Int {
   adult       | 18
 }
 
+// How long a visit lasts. These fall around the same edges as the ages do.
+pub table Stay    | seconds: Int? {
+  almost_thirteen | 13 * 60 - 1
+  thirteen        | 13 * 60
+  eighteen        | 18 * 60
+  instant         | 0
+  longest         | 1441 * 60 - 1
+  crashed         | none
+  too_long        | 1441 * 60
+  backward        | -1
+}
+
+// Which column, if any, the lengths are read from. The input always has both.
+pub table Timing | option: Str         | backward_reason: Str {
+  ignored        | ""                  | ""
+  minutes        | "--minutes minutes" | "the length isn't a whole number of minutes"
+  end            | "--end end"         | "the end is before the start"
+}
+
 pub type Start = first | second | third
 pub type Branch = a | b | c
-pub data Visit { visitor: Visitor, age: Age, start: Start, branch: Branch }
+pub data Visit { visitor: Visitor, age: Age, start: Start, branch: Branch, stay: Stay = :crashed }
 
 pub table Day | date: Str {
   monday      | "2027-01-04"
@@ -67,7 +86,7 @@ pub table Factor | times: Int {
   twenty_four    | 24
 }
 
-pub table Edge | age: Int {
+pub table Edge | value: Int {
   twelve       | 12
   thirteen     | 13
   eighteen     | 18
@@ -86,10 +105,13 @@ type Edges = List<Edge> where it.size <= 4
 type Factors = List<Factor> where it.size <= 3
 
 // A library's ladders, and the three times at which its visits begin. The first age rung has all
-// the edges, and each later one drops one of `merged`. Each factor gives a wider start rung.
+// the edges, and each later one drops one of `merged`. The lengths' rungs are made in the same way.
+// Each factor gives a wider start rung.
 pub data Library {
   edges: Edges = [:thirteen, :eighteen],
   merged: Edges = [:thirteen],
+  length_edges: Edges = [:eighteen],
+  merged_lengths: Edges = [:thirteen, :eighteen],
   width: Width = :half_hour,
   factors: Factors = [:two, :twenty_four],
   tree: Tree = :uneven,
@@ -98,13 +120,17 @@ pub data Library {
   flaw: Flaw = :no_card,
 }
 
-pub data Outcome { rows: List<Text> = [], withheld: Int = 0, unreadable_lines: List<Int> = [] }
+pub data Outcome { rows: List<Text> = [], withheld: Int = 0, problems: List<Text> = [] }
 
-fn Library.age_rungs(self) -> List<List<Int>> {
-  var rung = Set.of([0] + (@edges + @merged).map(edge => edge.age)).keys().sorted()
+fn Library.age_rungs(self) -> List<List<Int>> { edge_rungs(@edges, @merged) }
+
+fn Library.length_rungs(self) -> List<List<Int>> { edge_rungs(@length_edges, @merged_lengths) }
+
+fn edge_rungs(edges: Edges, merged: Edges) -> List<List<Int>> {
+  var rung = Set.of([0] + (edges + merged).map(edge => edge.value)).keys().sorted()
   var rungs: List<List<Int>> = [rung]
-  for edge in @merged {
-    rung.retain(age => age != edge.age)
+  for edge in merged {
+    rung.retain(value => value != edge.value)
     rungs.push_unique(rung)
   }
 
@@ -138,12 +164,20 @@ fn json_list(texts: [Text]) -> Text { `["` + texts.join(`", "`) + `"]` }
 pub fn Library.ladder_file(self) -> Text {
   starts = json_list(@widths().map(width_text))
   branches = Branch.all.map(branch => json_list(@places(branch))).join(", ")
-  "\{\"ages\": {@age_rungs()}, \"starts\": {starts}, \"branches\": [{branches}]}"
+  edges = "\"ages\": {@age_rungs()}, \"lengths\": {@length_rungs()}"
+  "\{{edges}, \"starts\": {starts}, \"branches\": [{branches}]}"
+}
+
+fn Library.stay_cells(self, visit: Visit) -> Text {
+  if visit.visitor is :guest { return "," }
+  seconds = visit.stay.seconds else return ","
+  end = time.format(@moment(visit.start) + 1s * seconds)
+  "{seconds.floor_div(60)},{end[..19]}"
 }
 
 // The number on each record shows which of them were released.
 pub fn Library.input(self, visits: [Visit]) -> Text {
-  var text = "card,age,start,branch,number\n"
+  var text = "card,age,start,branch,minutes,end,number\n"
   for number, visit in visits {
     start = time.format(@moment(visit.start))
     branch = visit.branch.name.upper_ascii()
@@ -151,18 +185,18 @@ pub fn Library.input(self, visits: [Visit]) -> Text {
     card = if is_guest { @flaw.card } else { visit.visitor.card }
     years = if is_guest { @flaw.years else visit.age.years } else { visit.age.years }
     note = if is_guest { @flaw.note } else { "" }
-    text.add("{card},{years},{start[..19]},{branch},{number}{note}\n")
+    text.add("{card},{years},{start[..19]},{branch},{@stay_cells(visit)},{number}{note}\n")
   }
 
   text
 }
 
-// Counts down and up from the age, a year at a time, to the ends of its band.
-fn age_cells(rung: [Int], age: Int) -> Text {
-  var first = age, last = age
+// Counts down and up from an age or a length, one at a time, to the ends of its band.
+fn band_cells(rung: [Int], value: Int) -> Text {
+  var first = value, last = value
   while not rung.has(first) { first -= 1 }
   while not rung.has(last + 1) {
-    if last == 150 { return "{first}," }
+    if last >= 150 { return "{first}," }
     last += 1
   }
 
@@ -178,14 +212,24 @@ fn start_cells(minutes: Int, start: Moment) -> Text {
 // A visit's person, and each of its descriptions, with the one to prefer first.
 data Record { number: Int, person: Int, descriptions: List<Text> }
 
-fn Library.descriptions(self, visit: Visit) -> List<Text> {
-  ages = @age_rungs().map(rung => age_cells(rung, visit.age.years))
+// Returns what follows the place on each rung.
+fn Library.length_cells(self, stay: Stay, timing: Timing) -> List<Text> {
+  if timing is :ignored { return [""] }
+  seconds = stay.seconds else return [",,"]
+  @length_rungs().map(rung => ",{band_cells(rung, seconds / 60)}")
+}
+
+fn Library.descriptions(self, visit: Visit, timing: Timing) -> List<Text> {
+  ages = @age_rungs().map(rung => band_cells(rung, visit.age.years))
   starts = @widths().map(width => start_cells(width, @moment(visit.start)))
-  var ranked = List<((Int, Int, Int), Text)>()
+  lengths = @length_cells(visit.stay, timing)
+  var ranked = List<((Int, Int, Int, Int), Text)>()
   for i, age in ages {
     for j, start in starts {
       for k, place in @places(visit.branch) {
-        ranked.push(((i + j + k, k, j), "{age},{start},{place}"))
+        for l, length in lengths {
+          ranked.push(((i + j + k + l, k, j, l), "{age},{start},{place}{length}"))
+        }
       }
     }
   }
@@ -207,15 +251,24 @@ fn settle(people: Int, edit held: List<Record>, edit outcome: Outcome) {
   outcome.withheld += 1
 }
 
-pub fn Library.outcome(self, visits: [Visit], people: Int, window: Int) -> Outcome {
+// Returns why a visit's record is unreadable, if it is. A guest's stay is never what's wrong.
+fn Library.problem(self, visit: Visit, timing: Timing) -> Text? {
+  if visit.visitor is :guest { return @flaw.reason }
+  if timing is :ignored { return none }
+  if visit.stay is :too_long { return "the length is over 1440 minutes" }
+  if visit.stay is :backward { timing.backward_reason } else { none }
+}
+
+pub fn Library.outcome(self, visits: [Visit], people: Int, window: Int, timing: Timing) -> Outcome {
   var found = Outcome {}, held = List<Record>()
   for number, visit in visits {
-    if visit.visitor is :guest {
-      found.unreadable_lines.push(number + 2)
+    if @problem(visit, timing) is some(reason) {
+      found.problems.push("line {number + 2} is withheld: {reason}")
       continue
     }
 
-    held.push(Record { number, person: visit.visitor.person, descriptions: @descriptions(visit) })
+    descriptions = @descriptions(visit, timing)
+    held.push(Record { number, person: visit.visitor.person, descriptions })
     if held.size == window { settle(people, edit held, edit found) }
   }
 
