@@ -1,4 +1,5 @@
 // These tests run the real main on a simulated machine.
+import random
 import server/scenarios { CommandResult, run_command, start_command, write_file }
 import ./model
 import ./spellings { Number, Spelling }
@@ -612,6 +613,22 @@ test "they match the model's with lengths too" (
       expect_model(library, visits, people, people + spare_room, timing)
     }
   )
+}
+
+// Drawn cases are short, and seldom have a tie between the length and another ladder.
+test "a long run with lengths matches the model's" with scenarios {
+  var rng = random.new(1), visits = List<model.Visit>()
+  for _ in 0..300 {
+    visits.push(model.Visit {
+      visitor: model.Visitor.all[rng.below(model.Visitor.all.size)],
+      age: model.Age.all[rng.below(model.Age.all.size)],
+      start: model.Start.all[rng.below(model.Start.all.size)],
+      branch: model.Branch.all[rng.below(model.Branch.all.size)],
+      stay: model.Stay.all[rng.below(model.Stay.all.size)],
+    })
+  }
+
+  with_tool(() => expect_model(model.Library {}, visits, 2, 10, each(model.Timing.all)))
 }
 
 // The first minute of each of the town's narrowest bands, and the first that's unreadable.
