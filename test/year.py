@@ -14,6 +14,7 @@ LADDERS = {
     "ages": [[0, 13, 18, 25, 35, 45, 55, 65], [0, 18, 35, 55], [0, 18]],
     "starts": ["30m", "1h", "3h", "1d"],
     "branches": [[f"Branch {n}", f"District {n // 4}", "City"] for n in range(12)],
+    "lengths": [[0, 15, 30, 60], [0, 30], [0]],
 }
 
 
@@ -50,21 +51,32 @@ def write_inputs(sessions):
             file.write(f"{card},{age},{start},{places[0]},{number}\n")
 
 
-def audit(sessions, release, summary):
+def audit_length(minutes_from, minutes_to, stay):
+    if stay is None:
+        assert minutes_from == minutes_to == ""
+    else:
+        assert int(minutes_from) <= stay // 60 and (minutes_to == "" or stay // 60 <= int(minutes_to))
+
+
+def audit(sessions, release, summary, stays=None):
     header, *rows = csv.reader(release.splitlines())
-    assert header == ["age_from", "age_to", "start_from", "start_before", "place", "number"]
+    length_columns = ["minutes_from", "minutes_to"] if stays else []
+    assert header == ["age_from", "age_to", "start_from", "start_before", "place", *length_columns, "number"]
 
     cards = collections.defaultdict(set)
     for row in rows:
-        age_from, age_to, start_from, start_before, place, number = row
+        age_from, age_to, start_from, start_before, place, *length_cells, number = row
+        assert len(row) == len(header), row
         card, age, places, start = sessions[int(number)]
         assert int(age_from) <= age and (age_to == "" or age <= int(age_to)), row
         assert start_from + ":00" <= start < start_before + ":00", row
         assert place in places, row
-        cards[tuple(row[:5])].add(card)
+        if stays:
+            audit_length(*length_cells, stays[int(number)])
+        cards[tuple(row[:-1])].add(card)
 
     assert min(map(len, cards.values())) >= PEOPLE
-    assert len({row[5] for row in rows}) == len(rows), "a session was released twice"
+    assert len({row[-1] for row in rows}) == len(rows), "a session was released twice"
     withheld = len(sessions) - len(rows)
     assert summary == f"blur-sessions: read {len(sessions)}, released {len(rows)}, withheld {withheld}\n"
     assert withheld < len(sessions) / 100, "nearly everyone here has company"
@@ -90,6 +102,37 @@ def check_unreadable_records_change_nothing(command, release):
     assert run.stderr == "".join(f"blur-sessions: {message}\n" for message in messages)
 
 
+def run_with_lengths(command, sessions, stays, column):
+    """Each stay is in seconds, or None if the computer crashed. `column` is minutes or end."""
+    lines = [f"card,age,start,branch,number,{column}"]
+    for number, ((card, age, places, start), stay) in enumerate(zip(sessions, stays)):
+        if stay is None:
+            cell = ""
+        elif column == "minutes":
+            cell = stay // 60
+        else:
+            cell = (datetime.datetime.fromisoformat(start) + datetime.timedelta(seconds=stay)).isoformat()
+        lines.append(f"{card},{age},{start},{places[0]},{number},{cell}")
+
+    command = command + [f"--{column}", column]
+    return subprocess.run(command, input="\n".join(lines), capture_output=True, text=True, check=True)
+
+
+def check_lengths(command, sessions):
+    rng = random.Random(2)
+    edges = [60 * minutes for minutes in LADDERS["lengths"][0] + [1441]]
+    bands = [None if rng.random() < 0.1 else rng.choice(list(zip(edges, edges[1:]))) for _ in sessions]
+    stays, other_stays = ([band and rng.randrange(*band) for band in bands] for _ in range(2))
+
+    run = run_with_lengths(command, sessions, stays, "minutes")
+    sys.stderr.write(run.stderr)
+    audit(sessions, run.stdout, run.stderr, stays)
+
+    # Other lengths in the same narrowest bands give the same release, even as end times.
+    other = run_with_lengths(command, sessions, other_stays, "end")
+    assert (other.stdout, other.stderr) == (run.stdout, run.stderr)
+
+
 def main():
     sessions = make_sessions()
     write_inputs(sessions)
@@ -98,6 +141,7 @@ def main():
     sys.stderr.write(run.stderr)
     audit(sessions, run.stdout, run.stderr)
     check_unreadable_records_change_nothing(command, run.stdout)
+    check_lengths(command, sessions)
 
 
 main()
