@@ -48,8 +48,8 @@ pub fn Description.includes(self, traits: Traits) -> Bool {
 
   @starts.includes(traits.start)
     and @ages.includes(traits.age)
-    and @includes_length(traits.length)
     and traits.places.has(@place)
+    and @includes_length(traits.length)
 }
 
 // An unknown length is in no band, not even 0 and up.
