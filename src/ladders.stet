@@ -93,24 +93,67 @@ pub fn Ladders.descriptions(self, traits: Traits) -> List<Description> {
     every j in i..result.size { result[i].steps <= result[j].steps }
   }
 
-  length_bands = @length_bands(traits.length)
+  var all = combinations(
+    traits.places,
+    @starts.map(width => start_band(width, traits.start)),
+    @length_bands(traits.length),
+    @ages.map(rung => edge_band(rung, traits.age)),
+  )
+  all.sort_by(description => description.steps)
+  all
+}
+
+// Returns each way to take one from every list. The place changes most slowly.
+fn combinations(
+  places: [Text],
+  starts: [Band],
+  lengths: [Band?],
+  ages: [Band],
+) -> List<Description> {
+  claim every description in result { is_combination(description, places, starts, lengths, ages) }
+  claim every description: Description {
+    if is_combination(description, places, starts, lengths, ages) { result.has(description) }
+  }
+
   var all = List<Description>()
-  for place_steps, place in traits.places {
-    for start_steps, width in @starts {
-      for length_steps, lengths in length_bands {
-        for age_steps, rung in @ages {
-          all.push(Description {
-            ages: edge_band(rung, traits.age),
-            starts: start_band(width, traits.start),
-            place,
-            lengths,
-            steps: place_steps + start_steps + length_steps + age_steps,
-          })
+  for place_steps, place in places {
+    invariant every description: Description {
+      if is_combination(description, places[..place_steps], starts, lengths, ages) {
+        all.has(description)
+      }
+    }
+
+    for start_steps, start in starts {
+      for length_steps, length in lengths {
+        for age_steps, age in ages {
+          steps = place_steps + start_steps + length_steps + age_steps
+          all.push(Description { ages: age, starts: start, place, lengths: length, steps })
         }
       }
     }
   }
 
-  all.sort_by(description => description.steps)
   all
+}
+
+spec fn is_combination(
+  description: Description,
+  places: [Text],
+  starts: [Band],
+  lengths: [Band?],
+  ages: [Band],
+) -> Bool {
+  any place_steps, place in places {
+    any start_steps, start in starts {
+      any length_steps, length in lengths {
+        any age_steps, age in ages {
+          description.place == place
+            and description.starts == start
+            and description.lengths == length
+            and description.ages == age
+            and description.steps == place_steps + start_steps + length_steps + age_steps
+        }
+      }
+    }
+  }
 }
