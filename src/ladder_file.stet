@@ -1,7 +1,7 @@
 // Reads the ladders from JSON, and checks that every step up one of them only widens.
 import json { Json }
 import ./calendar { minutes_per_day, minutes_per_hour }
-import ./ladders { EdgeRung, Ladders, StartRung }
+import ./ladders { EdgeRung, Ladders, StartRung, only_merges }
 import ./session { Places, Years }
 
 data LadderFile {
@@ -27,11 +27,7 @@ pub fn parse(bytes: [u8]) -> Ladders {
     every at in 1..result.starts.size { result.starts[at] % result.starts[at - 1] == 0 }
   }
 
-  claim if succeeds {
-    every at in 1..result.lengths.size {
-      every length in result.lengths[at] { result.lengths[at - 1].has(length) }
-    }
-  }
+  claim if succeeds { only_merges(result.lengths) }
 
   file = json.decode_strict<LadderFile>(bytes) catch e { fail InvalidLadders { message: "{e}" } }
   Ladders {

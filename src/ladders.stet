@@ -1,4 +1,6 @@
 // The ladders along which a session's age, start time, branch and length are widened.
+part proofs/ladders
+
 import ./calendar { Minute }
 import ./session { Band, Description, Length, Places, Traits }
 
@@ -101,6 +103,34 @@ pub fn Ladders.descriptions(self, traits: Traits) -> List<Description> {
   )
   all.sort_by(description => description.steps)
   all
+}
+
+pub spec fn only_merges(ladder: [EdgeRung]) -> Bool {
+  every at in 1..ladder.size {
+    every edge in ladder[at] { ladder[at - 1].has(edge) }
+  }
+}
+
+// A length tells nothing but its narrowest band. With any other length in that band, a session gets
+// the same descriptions in the same order, and is company for just the same ones of other sessions.
+pub proof fn lengths_tell_only_their_band(ladders: Ladders, traits: Traits, a: Length, b: Length) {
+  require not ladders.lengths.is_empty(), only_merges(ladders.lengths)
+  require edge_band(ladders.lengths[0], a) == edge_band(ladders.lengths[0], b)
+
+  spec with_a = Traits { ..traits, length: a }
+  spec with_b = Traits { ..traits, length: b }
+
+  claim ladders.descriptions(with_a) == ladders.descriptions(with_b)
+  claim every other: Traits {
+    every description: Description {
+      if ladders.offers(other, description) {
+        description.includes(with_a) == description.includes(with_b)
+      }
+    }
+  }
+
+  same_band_on_each_rung(ladders.lengths, a, b)
+  prove ladders.length_bands(a) == ladders.length_bands(b)
 }
 
 // Returns each way to take one from every list. The place changes most slowly.
