@@ -133,10 +133,11 @@ pub fn Columns.from_header(
 }
 
 // Returns whether a record has this length. It's unknown only if there's no cell, or that's empty.
-spec fn Columns.gives_length(self, cells: [Text], length: Length?) -> Bool {
+spec fn Columns.gives_length(self, cells: [Text], length: Size?) -> Bool {
   column = @length else return length is none
   cell = cells.get(column.at) else return false
   minutes = length else return cell.trim().is_empty()
+  if minutes > 1440 { return false }
   match column.form {
     :minutes => cell.trim().parse_digits(10) is some(number) and number == minutes
     :end => cells.get(@start) is some(start_cell)
@@ -172,7 +173,7 @@ pub fn Columns.parse(self, line: [u8], ladders: Ladders, placeholders: Set<Card>
       and years <= 120
       and calendar.parse(cells[@start].trim()) is not none
       and ladders.branches.has(cells[@branch].trim())
-      and (any length: Length? { @gives_length(cells, length) })
+      and (any length: Size? { @gives_length(cells, length) })
       and not @kept.any(at => card.is_shown_in(cells[at])) {
     succeeds
   }
