@@ -1,7 +1,8 @@
 # blur-sessions
 
 Releases a library's computer session records in look-alike groups. It drops card numbers, and widens
-ages, start times and branches until enough different people share one description.
+ages, start times, branches and, if you ask for them, lengths until enough different people share one
+description.
 
 Build it with `stet release -o out/blur-sessions`, and put out/ on your PATH. Then:
 
@@ -27,6 +28,8 @@ people. The only teenager was withheld. The counts go to standard error.
 | `-w`, `--window N` | The most records to hold, 1000 by default. |
 | `--keep COLUMN` | Another column to publish, unblurred. It can be repeated. All others are dropped. |
 | `--not-a-card TEXT` | A placeholder of your own, such as `9999999`. It needs an ASCII letter or digit, and can be repeated. |
+| `--minutes COLUMN` | Publishes how long sessions last, blurred, from a column of whole minutes. |
+| `--end COLUMN` | The same, from a column of end times. Give just one of the two. |
 
 When the window is full, and at the end of the input, the oldest record gets the description with the
 fewest steps up the ladders that enough people in the window share. Every record there that shares it
@@ -59,10 +62,42 @@ wide, and nothing is widened past its last rung.
   before. The last band has no end, and is published with an empty `age_to`.
 - `starts`: each rung is a width in `m`, `h`, `d` or `w`, and a multiple of the one before.
 - `branches`: each branch's name, and then the ever wider places that it's in.
+- `lengths`: in minutes, written just as `ages` is. Only `--minutes` and `--end` need it.
+
+## Lengths
+With `--minutes` or `--end`, a session's length is a fourth part of its description:
+
+    $ blur-sessions --ladders example/ladders.json --people 3 --minutes minutes example/sessions.csv
+    age_from,age_to,start_from,start_before,place,minutes_from,minutes_to
+    25,34,2027-01-04T09:00,2027-01-04T09:30,Central,15,29
+    25,34,2027-01-04T09:00,2027-01-04T09:30,Central,15,29
+    25,34,2027-01-04T09:00,2027-01-04T09:30,Central,15,29
+    65,,2027-01-04T10:00,2027-01-04T11:00,Northside,0,29
+    65,,2027-01-04T10:00,2027-01-04T11:00,Northside,0,29
+    65,,2027-01-04T10:00,2027-01-04T11:00,Northside,0,29
+    65,,2027-01-04T10:00,2027-01-04T11:00,Northside,0,29
+    blur-sessions: read 9, released 7, withheld 2
+
+`minutes_from` and `minutes_to` are the band's first and last minutes, and `minutes_to` is empty for the
+last band. Any kept columns follow them.
+
+An empty cell, as a computer that crashed leaves, is an unknown length. Such sessions are company only
+for each other, and go out with both cells empty. The example has just one, so it was withheld too.
+
+An end is written as a start is, with its date. The length is the time between them, rounded down to
+whole minutes, so 09:02:30 to 09:32:10 is 29. A record is reported and withheld if its cell can't be
+read, its end is before its start, or its length is over 1440 minutes.
+
+The column can't be `card`, `age`, `start` or `branch`. It can't be kept, and nor can one named
+`minutes_from` or `minutes_to`. With the example's three rungs, a run takes about three times as long.
 
 ## Before you publish
 - A kept column isn't blurred. Keep a category such as the activity, and never a name or an end time.
   Even a category reveals something if everyone in a group has the same one.
+- Publishing lengths blurs the other parts more, and more records are withheld, since company has to
+  share the length's band too. In a simulated year, the rows that named their branch fell from 74% to 51%.
+- Keeping any other column that gives away the length or the end, such as a logout time or a charge by
+  the minute, undoes the blurring. The program can't tell which columns do.
 - A record is reported and withheld if one of its kept cells holds its own card, as in "renewed card
   2100417". That takes a card with six or more letters and digits after its leading zeros. Shorter
   cards, and another visitor's card, aren't looked for, and would be published.
@@ -84,26 +119,34 @@ Proved, for any input, and for the options and ladders as they were read:
   `--not-a-card` and the program's own list. That the list has the eight above is only tested.
 - No published kept cell holds its own session's card, whatever its case or punctuation there, if the
   card has six or more ASCII letters and digits after its leading zeros.
-- No published session's age was read as over 120.
-- A group's age band, time band and place include those of each of its sessions. They're made of one
-  rung from each of the oldest session's ladders, and each band is exactly the one that its rung gives.
+- No published session's age was read as over 120, or its length as over 1440 minutes.
+- A group's age band, time band, place and any length band include those of each of its sessions. They're
+  made of one rung from each of the oldest session's ladders, and each band is exactly the one that its
+  rung gives. A group has no length band just when its sessions' lengths are unknown or aren't read.
+- With any other length in the same narrowest band, a session gets the same descriptions in the same
+  order, and is company for the same ones of other sessions. That the whole release then stays the same
+  is only tested.
 - A session is settled only when the window is full or the input has ended. It's then released if any
   combination of its rungs is shared by enough people in the window, and no such combination has fewer
   steps than the one that's used. Everyone in the window who shares that one goes out with it.
 - The window keeps the ladders and the size that it was given, and never holds more than it may. A step
-  up the age or start ladder only merges bands.
+  up the age, start or length ladder only merges bands.
 - If the run finishes, each group was published once, and the counts are true: `read` is the number of
   lines after the header that aren't blank, `released` is the number of sessions in those groups, and
   `withheld` is the rest.
 - A session's card, age, start, branch and kept cells each come from the one column with that name, and
-  those four columns are never kept. A record is unreadable only if it isn't CSV, has the wrong number
-  of cells, one of those four can't be read, its age is over 120, or its card is a placeholder, looks
-  like a rewritten number or is in a kept cell.
+  those four columns are never kept. Its length comes from the column that you named, which is none of
+  those and isn't kept either. It's that cell's minutes, or the whole minutes from the start to that end,
+  and is unknown just when the cell is blank.
+- A record is unreadable only if it isn't CSV, has the wrong number of cells, its card, age, start,
+  branch or length can't be read, its age is over 120, its end is before its start, its length is over
+  1440, or its card is a placeholder, looks like a rewritten number or is in a kept cell.
 - A group has a row for each session, with the description and that session's kept cells. `age_from`
-  and `age_to` are the band's first and last ages. Nothing else about the sessions affects those rows,
-  not even the order in which they came.
+  and `age_to` are the band's first and last ages. The rows have `minutes_from` and `minutes_to` just
+  when lengths were asked for. Those are the band's first and last minutes, or both empty if there's no
+  band. Nothing else about the sessions affects those rows, not even the order in which they came.
 - The release's header is printed once, before any group, and takes nothing from the input. A message
-  that refuses the input's header names only a required column or one from `--keep`.
+  that refuses the input's header names only a required column or one from an option.
 
 The compiler checks that only the header, groups and the help are printed, that an unreadable record
 is reported only by a line number and a fixed reason, and that a parsed card can't be printed. At run
@@ -114,15 +157,18 @@ The proofs stop at these jobs, which are only tested:
 - Recognizing a card that was rewritten as a number. The proofs count cards, so they can't tell when
   one visitor has two.
 - Reading and writing times. A time band is proved to include the minute that was read, but not that
-  the printed dates are the right ones for it.
-- Reading the options, the ladders' JSON and a width such as `3h`, and checking that the places form a
-  tree.
+  the printed dates are the right ones for it. A length is likewise proved only for the start and the
+  end as they were read.
+- Reading the options, refusing those that clash, reading the ladders' JSON and a width such as `3h`,
+  and checking that the places form a tree.
 - Accepting every valid header and ladder file, and breaking ties between equally blurred descriptions.
-- The wording of the messages, the exit code, and keeping cards out of any other message that ends the
-  run, such as one about the ladder file.
+- The names in the release's header, the wording of the messages, the exit code, and keeping cards out of
+  any other message that ends the run, such as one about the ladder file.
 
 Nor is it proved that a run finishes without a panic, and nothing checks what else a kept column holds.
 
 The whole command, with its messages, is compared with a plain model on generated records and ladders.
-Those have bands that are weeks wide, cross midnight or don't divide a day. test/year.py audits the
-release of a year's sessions, and checks that unreadable records among them don't change it.
+Those have bands that are weeks wide, cross midnight or don't divide a day, and are run with `--minutes`,
+with `--end` and with neither. test/year.py audits the release of a year's sessions, with lengths and
+without. It checks that unreadable records among them don't change it, and nor do other lengths in the
+same narrowest bands.

@@ -404,6 +404,16 @@ test "a length's band is published after the place, and before the kept columns"
   })
 }
 
+test "the example is released with its lengths" with scenarios {
+  with_tool(() => {
+    seniors_row = "65,,2027-01-04T10:00,2027-01-04T11:00,Northside,0,29\n"
+    expect run_command("-l ladders.json -k 3 --minutes minutes sessions.csv") == CommandResult {
+      stdout: length_header + "{pair_row.trim()},15,29\n".repeat(3) + seniors_row.repeat(4),
+      stderr: "blur-sessions: read 9, released 7, withheld 2\n",
+    }
+  })
+}
+
 test "the ladder of lengths isn't used unless they're asked for" with scenarios {
   with_tool(() => {
     rows = ["games", "jobs", "printing", "web"].map(activity => "{adults_at_oak},{activity}\n")
