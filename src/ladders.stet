@@ -130,7 +130,6 @@ pub proof fn lengths_tell_only_their_band(ladders: Ladders, traits: Traits, a: L
   }
 
   same_band_on_each_rung(ladders.lengths, a, b)
-  prove ladders.length_bands(a) == ladders.length_bands(b)
 }
 
 // Returns each way to take one from every list. The place changes most slowly.
