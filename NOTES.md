@@ -1,5 +1,14 @@
 # Notes
 
+## Open question
+What should `--hours` do with a session that starts while the library is closed, as at 08:55 with
+09:00-21:00? Trimming as the ticket says would publish a band that leaves out its true start, against
+rule 2, and withholding it would change the rows, against rule 8. So for now, an end of a group's band
+that would cut off one of its sessions stays where the ladder put it, and the other end is still trimmed.
+That day goes out as 00:00 to 21:00. The cost is that a reader can tell that someone in the group started
+before opening (or after closing), though not who or at what minute. Is that acceptable, or should such
+records be withheld?
+
 ## Rules that must always hold
 1. Nobody is published in a group of fewer different people than were asked for, however many
    sessions one person had. A placeholder never counts toward them, however it's spelled.
@@ -14,6 +23,8 @@
 6. No more records are held than the window allows.
 7. With `--minutes` or `--end`, nothing of a session's length or end is published but its group's band.
    Changing readable lengths within their narrowest bands never changes the release.
+8. `--hours` changes nothing but `start_from` and `start_before`. The same rows go out in the same groups
+   and order, with the same counts and exit code.
 
 ## Other rules
 - Columns besides age, start, branch and the one that gives the length are published only by `--keep`,
@@ -55,6 +66,9 @@
   tells the operator to sort the rows before publishing.
 - Time bands are counted from 0001-01-01T00:00, a Monday, on the wall clock, with no clock changes. A
   width that doesn't divide a day or a week begins at different times on different days.
+- With `--hours`, a band that has no open minute is published whole. A session in one of the nights
+  within a band doesn't stop the trimming, since the trimmed band still includes it. Nothing is reported
+  about sessions outside the hours.
 - The places have to form a tree: a wider place can't have a branch's name, and always widens the same
   way. Branches may have ladders of different lengths.
 - `--window` can't be less than `--people`, and `--keep` can't give the release two columns with one
