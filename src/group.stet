@@ -1,5 +1,6 @@
 // Look-alike groups, which are all that can be published.
 import ./card { Card }
+import ./hours { Hours }
 import ./session { Description, Session }
 
 // A group of one would hide nobody.
@@ -50,4 +51,13 @@ pub fn Group.take_from(
   members = sessions.filter(session => description.includes(session.traits))
   sessions.retain(session => not description.includes(session.traits))
   Group { description, sessions: members, min_people }
+}
+
+// Returns the same group, with its time band trimmed to the opening hours.
+pub fn Group.trimmed_to(self, hours: Hours) -> Group {
+  times = @sessions.map(session => session.traits.start)
+  earliest = times.min() else panic("a group has sessions")
+  latest = times.max() else panic("a group has sessions")
+  starts = hours.trim(@description.starts, earliest, latest)
+  Group { ..self, description: Description { ..@description, starts } }
 }

@@ -1,5 +1,6 @@
 // The library's opening hours, which are the same for every day and branch.
-import ./calendar { minutes_per_day, minutes_per_hour }
+import ./calendar { Minute, minutes_per_day, minutes_per_hour }
+import ./session { Band }
 
 // The minutes since midnight. A day's end, 24:00, is one too.
 type ClockTime = Size where it <= minutes_per_day
@@ -35,4 +36,42 @@ fn parse_two_digits(text: Str) -> Int? {
 
 fn format_clock(clock: ClockTime) -> Text {
   "{(clock / minutes_per_hour).zero_pad(2)}:{(clock % minutes_per_hour).zero_pad(2)}"
+}
+
+// Trims a time band to run from its first open minute to its last. `earliest` and `latest` are the
+// first and last of the starts in it.
+//
+// A session can start while the library is closed, and the band still has to include it. So an end
+// that would cut one off stays where it is. Moving it up to that session would publish its minute.
+pub fn Hours.trim(self, band: Band, earliest: Minute, latest: Minute) -> Band {
+  opens = @next_open_minute(band.from)
+  Band {
+    from: if opens <= earliest { opens } else { band.from },
+    before: band.before.map(end => {
+      last_open = @previous_open_minute(end - 1)
+      if latest <= last_open { last_open + 1 } else { end }
+    }),
+  }
+}
+
+// Returns the minute itself if it's open.
+fn Hours.next_open_minute(self, minute: Int) -> Int {
+  clock = minute.floor_mod(minutes_per_day)
+  midnight = minute - clock
+  if clock < @closing {
+    midnight + max(clock, @opening)
+  } else {
+    midnight + minutes_per_day + @opening
+  }
+}
+
+// Returns the minute itself if it's open. On the calendar's first morning, the result is negative.
+fn Hours.previous_open_minute(self, minute: Int) -> Int {
+  clock = minute.floor_mod(minutes_per_day)
+  midnight = minute - clock
+  if clock >= @opening {
+    midnight + min(clock, @closing - 1)
+  } else {
+    midnight - minutes_per_day + @closing - 1
+  }
 }

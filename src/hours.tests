@@ -42,3 +42,8 @@ test "hours have to be times of one day, and close after they open" {
 test "any hours are read as they're written" (hours: Hours) {
   expect Hours.read("{hours}") == hours
 }
+
+test "the calendar's first morning has no closing before it" {
+  band = Band { from: 0, before: 60 }
+  expect Hours { opening: 540, closing: 1260 }.trim(band, 0, 59) == band
+}
