@@ -1,5 +1,5 @@
 // blur-sessions --ladders FILE --people N [--window N] [--keep COLUMN]... [--not-a-card TEXT]...
-//   [--minutes COLUMN | --end COLUMN] [SESSIONS]
+//   [--minutes COLUMN | --end COLUMN] [--hours OPEN-CLOSE] [SESSIONS]
 //
 // Prints the release on standard output, and the counts and any problems on standard error.
 import cli
@@ -7,6 +7,7 @@ import io
 import system
 import ./card { Card, Placeholder, placeholder_cards }
 import ./group { Group, People, people_in }
+import ./hours { Hours }
 import ./ladder_file { InvalidLadders }
 import ./records { BadHeader, BadRecord, Columns, LengthSource }
 import ./release
@@ -22,6 +23,7 @@ data Options {
   not_a_card: List<Placeholder>,  // another placeholder like GUEST, whose records are withheld
   minutes: Text?,  // a column of whole minutes, to publish as a blurred length
   end: Text?,  // a column of end times, to publish as a blurred length
+  hours: Hours?,  // opening hours to trim the published time bands to, as in 09:00-21:00
 }
   where people <= window, "--window is too small to hold --people",
     not release.repeats_a_column(keep), "--keep would publish two columns with one name",
@@ -37,7 +39,8 @@ Options is cli.Cli {
   keep as "--keep COLUMN",
   not_a_card as "--not-a-card TEXT",
   minutes as "--minutes COLUMN",
-  end as "--end COLUMN"
+  end as "--end COLUMN",
+  hours as "--hours OPEN-CLOSE"
 }
 
 fn Options.lengths(self) -> LengthSource? {
@@ -70,10 +73,14 @@ fn publish_header(keep: [Text], has_lengths: Bool) {
   io.write_stdout(release.header(keep, has_lengths))
 }
 
-fn publish(group: Group, has_lengths: Bool) {
-  claim if succeeds { io.printed() == release.rows(group, has_lengths).bytes }
+fn publish(group: Group, has_lengths: Bool, hours: Hours?) {
+  spec shown = if hours is some(given) { group.trimmed_to(given) } else { group }
+  claim if succeeds { io.printed() == release.rows(shown, has_lengths).bytes }
 
-  io.write_stdout(release.rows(group, has_lengths))
+  io.write_stdout(match hours {
+    some(open) => release.rows(group.trimmed_to(open), has_lengths)
+    none => release.rows(group, has_lengths)
+  })
 }
 
 spec fn groups_formed() -> Int {
@@ -102,15 +109,15 @@ fn blur(options: Options) -> Bool {
   claim never uses Log except [report_unreadable, report_counts]
 
   // Nobody is published among fewer people than the command line asked for.
-  claim before publish(group, _) { people_in(group.sessions) >= options.people }
+  claim before publish(group, _, _) { people_in(group.sessions) >= options.people }
 
   // None of those people is a placeholder.
-  claim before publish(group, _) {
+  claim before publish(group, _, _) {
     every session in group.sessions { not session.card.is_placeholder(options.not_a_card) }
   }
 
   // No kept cell gives away its own session's card.
-  claim before publish(group, _) {
+  claim before publish(group, _, _) {
     every session in group.sessions { not session.shows_card() }
   }
 
@@ -125,7 +132,10 @@ fn blur(options: Options) -> Bool {
       and not (has_lengths and given.lengths.is_empty())
   }
 
-  claim before publish(_, has_lengths) { has_lengths == (options.lengths() is not none) }
+  claim before publish(_, has_lengths, _) { has_lengths == (options.lengths() is not none) }
+
+  // Time bands are trimmed just if that was asked for, and to the hours that were given.
+  claim before publish(_, _, hours) { hours == options.hours }
 
   // Each line is read by the columns of the first, and keeps only those that were asked for.
   claim before Columns.from_header(names, keep, source) {
@@ -167,7 +177,7 @@ fn blur(options: Options) -> Bool {
   }
 
   // Each group that leaves the window is published once.
-  claim before publish(group, _) {
+  claim before publish(group, _, _) {
     last Window.settle_oldest returned some(formed)
       and formed == group
       and publish.calls.size == groups_formed() - 1
@@ -217,7 +227,7 @@ fn blur(options: Options) -> Bool {
       continue
     }
 
-    if window.add(session) is some(group) { publish(group, has_lengths) }
+    if window.add(session) is some(group) { publish(group, has_lengths, options.hours) }
   }
 
   while not window.is_empty() {
@@ -227,7 +237,7 @@ fn blur(options: Options) -> Bool {
     invariant every held in window.held { not held.card.is_placeholder(options.not_a_card) }
     invariant every held in window.held { not held.shows_card() }
 
-    if window.settle_oldest() is some(group) { publish(group, has_lengths) }
+    if window.settle_oldest() is some(group) { publish(group, has_lengths, options.hours) }
   }
 
   report_counts(window.read, window.released, window.withheld)

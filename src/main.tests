@@ -570,6 +570,136 @@ test "minutes_from and minutes_to can be kept only if lengths aren't published" 
   })
 }
 
+test "a whole day is trimmed to the hours, and a band within them stays as it is" with scenarios {
+  with_tool(() => {
+    records = """
+      101,30,2027-01-04T10:05,Oak
+      102,41,2027-01-04T10:50,Oak
+      103,70,2027-01-04T11:15,Elm
+      104,68,2027-01-04T19:40,Elm
+      105,12,2027-01-05T15:00,Oak
+      """
+    expect run_in_town(records, "--hours 09:00-21:00") == CommandResult {
+      stdout: output_header
+        + "18,64,2027-01-04T10:00,2027-01-04T11:00,Oak\n".repeat(2)
+        + "65,,2027-01-04T09:00,2027-01-04T21:00,Elm\n".repeat(2),
+      stderr: "blur-sessions: read 5, released 4, withheld 1\n",
+    }
+  })
+}
+
+test "the opening minute is open, and so is all of the one before closing" with scenarios {
+  with_tool(() => {
+    records = """
+      101,30,2027-01-04T09:30,Oak
+      102,41,2027-01-04T09:55,Oak
+      103,70,2027-01-04T17:00,Elm
+      104,68,2027-01-04 17:29:59,Elm
+      """
+    expect run_in_town(records, "--hours 09:30-17:30") == CommandResult {
+      stdout: output_header
+        + "18,64,2027-01-04T09:30,2027-01-04T10:00,Oak\n".repeat(2)
+        + "65,,2027-01-04T17:00,2027-01-04T17:30,Elm\n".repeat(2),
+      stderr: "blur-sessions: read 4, released 4, withheld 0\n",
+    }
+  })
+}
+
+// Runs on the town's ladders, but with other widths for the starts.
+fn run_with_widths(widths: Str, records: Str, options: Str) -> CommandResult {
+  branches = `[["Oak", "City"], ["Elm", "City"]]`
+  write_file(
+    "ladders.json",
+    "\{\"ages\": [[0, 18, 65], [0]], \"starts\": {widths}, \"branches\": {branches}}",
+  )
+  run_with("{input_header}{records}\n", "-k 2 {options}")
+}
+
+test "a week runs from Monday's opening to Sunday's closing" with scenarios {
+  with_tool(() => {
+    records = """
+      101,30,2027-01-05T14:00,Oak
+      102,41,2027-01-08T10:10,Oak
+      """
+    expect run_with_widths(`["1d", "1w"]`, records, "--hours 09:00-21:00") == CommandResult {
+      stdout: output_header + "18,64,2027-01-04T09:00,2027-01-10T21:00,Oak\n".repeat(2),
+      stderr: "blur-sessions: read 2, released 2, withheld 0\n",
+    }
+  })
+}
+
+test "bands that don't divide a day are trimmed where they begin or end at night" with scenarios {
+  with_tool(() => {
+    records = """
+      101,30,2027-01-06T09:10,Oak
+      102,41,2027-01-06T15:00,Oak
+      103,30,2027-01-06T16:20,Oak
+      104,41,2027-01-07T11:00,Oak
+      105,30,2027-01-07T12:30,Oak
+      106,41,2027-01-07T16:45,Oak
+      """
+    expect run_with_widths(`["20h"]`, records, "--hours 09:00-17:00") == CommandResult {
+      stdout: output_header
+        + "18,64,2027-01-06T09:00,2027-01-06T16:00,Oak\n".repeat(2)
+        + "18,64,2027-01-06T16:00,2027-01-07T12:00,Oak\n".repeat(2)
+        + "18,64,2027-01-07T12:00,2027-01-07T17:00,Oak\n".repeat(2),
+      stderr: "blur-sessions: read 6, released 6, withheld 0\n",
+    }
+  })
+}
+
+test "a closing at 24:00 is the next day's 00:00, and other cells don't change" with scenarios {
+  with_tool(() => {
+    input = """
+      card,age,start,branch,used,activity
+      101,30,2026-12-31T08:20,Oak,20,web
+      GUEST,35,2026-12-31T12:00,Oak,22,web
+      102,41,2026-12-31T23:30,Oak,25,printing
+      """
+    options = "--hours 08:00-24:00 --minutes used --keep activity"
+    expect run_with_lengths(input, options) == CommandResult {
+      exit_code: 1,
+      stdout: """
+        {length_header.trim()},activity
+        18,64,2026-12-31T08:00,2027-01-01T00:00,Oak,15,29,printing
+        18,64,2026-12-31T08:00,2027-01-01T00:00,Oak,15,29,web
+
+        """,
+      stderr: report_of([3], placeholder_reason, "read 3, released 2, withheld 1"),
+    }
+  })
+}
+
+test "a session outside the hours is still released, in a band that includes it" with scenarios {
+  with_tool(() => {
+    records = """
+      101,30,2027-01-04T08:55,Oak
+      102,41,2027-01-04T14:00,Oak
+      103,30,2027-01-05T14:00,Oak
+      104,41,2027-01-05T21:00,Oak
+      105,30,2027-01-06T07:10,Oak
+      106,41,2027-01-06T07:20,Oak
+      """
+    expect run_in_town(records, "--hours 09:00-21:00") == CommandResult {
+      stdout: output_header
+        + "18,64,2027-01-04T00:00,2027-01-04T21:00,Oak\n".repeat(2)
+        + "18,64,2027-01-05T09:00,2027-01-06T00:00,Oak\n".repeat(2)
+        + "18,64,2027-01-06T07:00,2027-01-06T08:00,Oak\n".repeat(2),
+      stderr: "blur-sessions: read 6, released 6, withheld 0\n",
+    }
+  })
+}
+
+test "wrong hours are refused, with the right form" with scenarios {
+  with_tool(() => {
+    for hours in ["09:00-09:00", "9:00-17:00", "09:00-24:30", "21:00-09:00", "-21:00", "''"] {
+      expect run_with(input_header + pair, "-k 2 --hours {hours}") == refusal(
+        "--hours must be HH:MM-HH:MM, as in 09:00-21:00, and close after opening and by 24:00 (see --help)"
+      )
+    }
+  })
+}
+
 type FewPeople = Int where 2 <= it <= 4
 type SpareRoom = Int where 0 <= it <= 12
 
