@@ -709,13 +709,15 @@ fn expect_model(
   people: Int,
   window: Int,
   timing: model.Timing = :ignored,
+  schedule: model.Schedule = :not_given,
 ) {
-  expected = library.outcome(visits, people, window, timing)
+  expected = library.outcome(visits, people, window, timing, schedule)
   unreadable = expected.problems
   counts = "read {visits.size}, released {expected.rows.size}, withheld {expected.withheld + unreadable.size}"
 
   write_file("ladders.json", library.ladder_file())
-  options = "-k {people} -w {window} --keep number --not-a-card STAFF {timing.option}"
+  options =
+    "-k {people} -w {window} --keep number --not-a-card STAFF {timing.option} {schedule.option}"
   header = if timing is :ignored { output_header } else { length_header }
   expect run_with(library.input(visits), options) == CommandResult {
     exit_code: if unreadable.is_empty() { 0 } else { 1 },
@@ -751,6 +753,40 @@ test "they match the model's with lengths too" (
     () => for timing in [model.Timing.minutes, model.Timing.end] {
       expect_model(model.Library {}, visits, people, people + spare_room, timing)
       expect_model(library, visits, people, people + spare_room, timing)
+    }
+  )
+}
+
+test "they match the model's with opening hours too" (
+  library: model.Library,
+  visits: List<model.Visit>,
+  people: FewPeople,
+  spare_room: SpareRoom,
+  timing: model.Timing,
+  schedule: model.Schedule,
+) with scenarios {
+  with_tool(() => expect_model(library, visits, people, people + spare_room, timing, schedule))
+}
+
+// Drawn cases seldom have a group with a start right at an opening or a closing.
+test "each width is trimmed as in the model, for starts inside and outside the hours"
+    with scenarios {
+  visits: List<model.Visit> = [
+    model.Visit { visitor: :ann, age: :adult, start: :first, branch: :a },
+    model.Visit { visitor: :bob, age: :adult, start: :second, branch: :a },
+  ]
+  schedule = each(model.Schedule.all)
+  with_tool(
+    () => for width in model.Width.all {
+      for offset in model.Offset.all {
+        library = model.Library {
+          width,
+          factors: [:twenty_four],
+          offsets: [:almost_ten, offset, offset],
+        }
+
+        expect_model(library, visits, 2, 2, schedule: schedule)
+      }
     }
   )
 }

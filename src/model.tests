@@ -70,6 +70,18 @@ pub table Offset | after_midnight: Duration {
   next_week      | 168h
 }
 
+// The opening hours, if any are given. They begin and end on both sides of the visits' offsets.
+pub table Schedule | option: Str           | opens: Duration | closes: Duration {
+  not_given        | ""                    | 0s              | 24h
+  usual            | "--hours 09:00-21:00" | 9h              | 21h
+  one_hour         | "--hours 09:00-10:00" | 9h              | 10h
+  one_minute       | "--hours 09:59-10:00" | 10h - 1m        | 10h
+  until_midnight   | "--hours 09:01-24:00" | 9h + 1m         | 24h
+  from_midnight    | "--hours 00:00-10:01" | 0s              | 10h + 1m
+  almost_all_day   | "--hours 00:01-23:59" | 1m              | 24h - 1m
+  all_day          | "--hours 00:00-24:00" | 0s              | 24h
+}
+
 pub table Width | minutes: Int {
   half_hour     | 30
   one_minute    | 1
@@ -206,11 +218,33 @@ fn band_cells(rung: [Int], value: Int) -> Text {
 fn start_cells(minutes: Int, start: Moment) -> Text {
   first_monday = midnight_of("0001-01-01")
   from = first_monday + 1m * minutes * ((start - first_monday).seconds() / (60 * minutes))
-  "{time.format(from)[..16]},{time.format(from + 1m * minutes)[..16]}"
+  time_cells(from, from + 1m * minutes)
 }
 
-// A visit's person, and each of its descriptions, with the one to prefer first.
-data Record { number: Int, person: Int, descriptions: List<Text> }
+fn time_cells(from: Moment, before: Moment) -> Text {
+  "{time.format(from)[..16]},{time.format(before)[..16]}"
+}
+
+fn Schedule.is_open(self, moment: Moment) -> Bool {
+  @opens <= 1s * moment.seconds().floor_mod(24 * 3600) < @closes
+}
+
+// Walks in from each end of a description's time band, a minute at a time, until the library is
+// open. An end that has then passed one of the starts goes back to where it was.
+fn Schedule.trimmed(self, description: Str, starts: [Moment]) -> Text {
+  cells = description.split(',').list()
+  [from, before] = cells[2..4].map(cell => time.parse("{cell}:00Z") else panic("that's a time"))
+    else panic("those are two cells")
+  var first = from, end = before
+  while first < before and not @is_open(first) { first += 1m }
+  while end > from and not @is_open(end - 1m) { end -= 1m }
+  if starts.any(start => start < first) { first = from }
+  if starts.any(start => start >= end) { end = before }
+  description.replace(time_cells(from, before), time_cells(first, end))
+}
+
+// A visit's person and start, and each of its descriptions, with the one to prefer first.
+data Record { number: Int, person: Int, start: Moment, descriptions: List<Text> }
 
 // Returns what follows the place on each rung.
 fn Library.length_cells(self, stay: Stay, timing: Timing) -> List<Text> {
@@ -237,11 +271,17 @@ fn Library.descriptions(self, visit: Visit, timing: Timing) -> List<Text> {
   ranked.sorted().map(((_, text)) => text)
 }
 
-fn settle(people: Int, edit held: List<Record>, edit outcome: Outcome) {
+fn settle(people: Int, schedule: Schedule, edit held: List<Record>, edit outcome: Outcome) {
   for text in copy held[0].descriptions {
     alike = held.filter(record => record.descriptions.has(text))
     if Set.of(alike.map(record => record.person)).size >= people {
-      outcome.rows += alike.map(record => "{text},{record.number}").sorted()
+      shown = if schedule is :not_given {
+        text
+      } else {
+        schedule.trimmed(text, alike.map(record => record.start))
+      }
+
+      outcome.rows += alike.map(record => "{shown},{record.number}").sorted()
       held.retain(record => not alike.has(record))
       return
     }
@@ -259,7 +299,14 @@ fn Library.problem(self, visit: Visit, timing: Timing) -> Text? {
   if visit.stay is :backward { timing.backward_reason } else { none }
 }
 
-pub fn Library.outcome(self, visits: [Visit], people: Int, window: Int, timing: Timing) -> Outcome {
+pub fn Library.outcome(
+  self,
+  visits: [Visit],
+  people: Int,
+  window: Int,
+  timing: Timing,
+  schedule: Schedule,
+) -> Outcome {
   var found = Outcome {}, held = List<Record>()
   for number, visit in visits {
     if @problem(visit, timing) is some(reason) {
@@ -268,10 +315,11 @@ pub fn Library.outcome(self, visits: [Visit], people: Int, window: Int, timing: 
     }
 
     descriptions = @descriptions(visit, timing)
-    held.push(Record { number, person: visit.visitor.person, descriptions })
-    if held.size == window { settle(people, edit held, edit found) }
+    start = @moment(visit.start)
+    held.push(Record { number, person: visit.visitor.person, start, descriptions })
+    if held.size == window { settle(people, schedule, edit held, edit found) }
   }
 
-  while not held.is_empty() { settle(people, edit held, edit found) }
+  while not held.is_empty() { settle(people, schedule, edit held, edit found) }
   found
 }
