@@ -133,6 +133,24 @@ def check_lengths(command, sessions):
     assert (other.stdout, other.stderr) == (run.stdout, run.stderr)
 
 
+def check_hours(command, sessions, plain, opening, closing):
+    """`plain` is the run without --hours. Returns how many rows have a time outside the hours."""
+    command = command + ["--hours", f"{opening}-{closing}", "sessions.csv"]
+    run = subprocess.run(command, capture_output=True, text=True, check=True)
+    audit(sessions, run.stdout, run.stderr)
+    assert run.stderr == plain.stderr
+
+    rows, plain_rows = (list(csv.reader(each.stdout.splitlines()))[1:] for each in (run, plain))
+    assert [row[:2] + row[4:] for row in rows] == [row[:2] + row[4:] for row in plain_rows]
+
+    # Each end is the ladder's or the hours', so none gives away a session's own minute.
+    for row, plain_row in zip(rows, plain_rows):
+        day = plain_row[2][:10]
+        assert row[2] in (plain_row[2], max(plain_row[2], f"{day}T{opening}")), row
+        assert row[3] in (plain_row[3], min(plain_row[3], f"{day}T{closing}")), row
+    return sum(not opening <= row[2][11:] < row[3][11:] <= closing for row in rows)
+
+
 def main():
     sessions = make_sessions()
     write_inputs(sessions)
@@ -142,6 +160,10 @@ def main():
     audit(sessions, run.stdout, run.stderr)
     check_unreadable_records_change_nothing(command, run.stdout)
     check_lengths(command, sessions)
+
+    # The sessions start from 09:00 to 19:59, so the second hours leave some of them outside.
+    assert check_hours(command, sessions, run, "09:00", "20:00") == 0
+    assert check_hours(command, sessions, run, "09:10", "19:50") > 0
 
 
 main()
