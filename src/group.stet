@@ -55,6 +55,37 @@ pub fn Group.take_from(
 
 // Returns the same group, with its time band trimmed to the opening hours.
 pub fn Group.trimmed_to(self, hours: Hours) -> Group {
+  spec band = @description.starts
+  spec trimmed = result.description.starts
+
+  // Only the time band changes. As in any Group, it includes every session's start.
+  claim result.sessions == @sessions and result.min_people == @min_people
+  claim result.description == Description { ..@description, starts: trimmed }
+
+  // The band never grows, and loses only minutes when the library is closed.
+  claim every minute: Size {
+    if trimmed.includes(minute) { band.includes(minute) }
+  }
+
+  claim every minute: Size {
+    if band.includes(minute) and hours.is_open(minute) { trimmed.includes(minute) }
+  }
+
+  // Each end moves to an open minute, unless a session starts beyond all of the band's open ones.
+  claim if any session in @sessions { hours.is_closed_for(band.from, session.traits.start) } {
+    trimmed.from == band.from
+  } else {
+    hours.is_open(trimmed.from)
+  }
+
+  claim if band.before is some(end) {
+    if any session in @sessions { hours.is_closed_for(session.traits.start, end - 1) } {
+      trimmed.before == end
+    } else {
+      trimmed.before is some(trimmed_end) and hours.is_open(trimmed_end - 1)
+    }
+  }
+
   times = @sessions.map(session => session.traits.start)
   earliest = times.min() else panic("a group has sessions")
   latest = times.max() else panic("a group has sessions")

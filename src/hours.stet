@@ -8,6 +8,15 @@ type ClockTime = Size where it <= minutes_per_day
 // The opening minute is open, and the closing minute isn't.
 pub data Hours { opening: ClockTime, closing: ClockTime } where opening < closing
 
+pub spec fn Hours.is_open(self, minute: Int) -> Bool {
+  @opening <= minute.floor_mod(24 * 60) < @closing
+}
+
+// Returns whether no minute is open from `first` to `last`, including both.
+pub spec fn Hours.is_closed_for(self, first: Int, last: Int) -> Bool {
+  every minute in first..=last { not @is_open(minute) }
+}
+
 pub Hours is Shown {
   fn text(self) -> Text { "{format_clock(@opening)}-{format_clock(@closing)}" }
 }
@@ -56,6 +65,9 @@ pub fn Hours.trim(self, band: Band, earliest: Minute, latest: Minute) -> Band {
 
 // Returns the minute itself if it's open.
 fn Hours.next_open_minute(self, minute: Int) -> Int {
+  claim result >= minute and @is_open(result)
+  claim every skipped in minute..result { not @is_open(skipped) }
+
   clock = minute.floor_mod(minutes_per_day)
   midnight = minute - clock
   if clock < @closing {
@@ -67,6 +79,9 @@ fn Hours.next_open_minute(self, minute: Int) -> Int {
 
 // Returns the minute itself if it's open. On the calendar's first morning, the result is negative.
 fn Hours.previous_open_minute(self, minute: Int) -> Int {
+  claim result <= minute and @is_open(result)
+  claim every skipped in result + 1..=minute { not @is_open(skipped) }
+
   clock = minute.floor_mod(minutes_per_day)
   midnight = minute - clock
   if clock >= @opening {
