@@ -30,6 +30,7 @@ people. The only teenager was withheld. The counts go to standard error.
 | `--not-a-card TEXT` | A placeholder of your own, such as `9999999`. It needs an ASCII letter or digit, and can be repeated. |
 | `--minutes COLUMN` | Publishes how long sessions last, blurred, from a column of whole minutes. |
 | `--end COLUMN` | The same, from a column of end times. Give just one of the two. |
+| `--hours OPEN-CLOSE` | Trims the published time bands to your opening hours, such as `09:00-21:00`. |
 
 When the window is full, and at the end of the input, the oldest record gets the description with the
 fewest steps up the ladders that enough people in the window share. Every record there that shares it
@@ -91,6 +92,26 @@ read, its end is before its start, or its length is over 1440 minutes.
 The column can't be `card`, `age`, `start` or `branch`. It can't be kept, and nor can one named
 `minutes_from` or `minutes_to`. With the example's three rungs, a run takes about three times as long.
 
+## Opening hours
+With `--hours`, each group's time band is trimmed as it's published, to run from its first open minute
+to the minute after its last. Without it, this group's band would be midnight to midnight:
+
+    $ blur-sessions --ladders example/ladders.json --people 7 --hours 09:00-21:00 example/sessions.csv | uniq
+    blur-sessions: read 9, released 9, withheld 0
+    age_from,age_to,start_from,start_before,place
+    0,,2027-01-04T09:00,2027-01-04T21:00,Whole city
+
+Likewise 08:00 to 10:00 becomes 09:00 to 10:00, and a week runs from Monday at 09:00 to Sunday at 21:00.
+Only `start_from` and `start_before` change. The same rows go out in the same groups and order.
+
+The hours are the same for every day and branch. The opening minute is open, and the closing minute isn't.
+Each time is `HH:MM`, from `00:00` to `23:59`. The closing time has to be later than the opening time,
+and may also be `24:00`, which is published as 00:00 of the next day.
+
+A band always includes its sessions' true starts, so an end that would cut one off isn't trimmed. If
+one of a day's group started at 08:55, that day is published as 00:00 to 21:00. A band with no open
+minute is published whole.
+
 ## Before you publish
 - A kept column isn't blurred. Keep a category such as the activity, and never a name or an end time.
   Even a category reveals something if everyone in a group has the same one.
@@ -101,6 +122,9 @@ The column can't be `card`, `age`, `start` or `branch`. It can't be kept, and no
 - A record is reported and withheld if one of its kept cells holds its own card, as in "renewed card
   2100417". That takes a card with six or more letters and digits after its leading zeros. Shorter
   cards, and another visitor's card, aren't looked for, and would be published.
+- With `--hours`, an end that wasn't trimmed shows that someone in the group started before opening, or
+  at or after closing. It doesn't show which row is theirs, or the minute. To avoid that, give hours that
+  cover every start.
 - Groups come out in the order that they form, which hints at when their sessions began. Sort them:
 
       blur-sessions -l example/ladders.json -k 3 example/sessions.csv > groups.csv
@@ -122,7 +146,12 @@ Proved, for any input, and for the options and ladders as they were read:
 - No published session's age was read as over 120, or its length as over 1440 minutes.
 - A group's age band, time band, place and any length band include those of each of its sessions. They're
   made of one rung from each of the oldest session's ladders, and each band is exactly the one that its
-  rung gives. A group has no length band just when its sessions' lengths are unknown or aren't read.
+  rung gives, before any trimming. A group has no length band just when its sessions' lengths are unknown
+  or aren't read.
+- `--hours` changes only a group's time band, which still includes each of its sessions' starts. The band
+  never grows, and loses no open minute. It begins at its first open minute and ends after its last,
+  except that an end stays where it was if a session starts beyond all of the band's open minutes on that
+  side. Without `--hours`, nothing is trimmed.
 - With any other length in the same narrowest band, a session gets the same descriptions in the same
   order, and is company for the same ones of other sessions. That the whole release then stays the same
   is only tested.
@@ -144,7 +173,8 @@ Proved, for any input, and for the options and ladders as they were read:
 - A group has a row for each session, with the description and that session's kept cells. `age_from`
   and `age_to` are the band's first and last ages. The rows have `minutes_from` and `minutes_to` just
   when lengths were asked for. Those are the band's first and last minutes, or both empty if there's no
-  band. Nothing else about the sessions affects those rows, not even the order in which they came.
+  band. With `--hours`, the description has the trimmed band. Nothing else about the sessions affects
+  those rows, not even the order in which they came.
 - The release's header is printed once, before any group, and takes nothing from the input. A message
   that refuses the input's header names only a required column or one from an option.
 
@@ -159,8 +189,8 @@ The proofs stop at these jobs, which are only tested:
 - Reading and writing times. A time band is proved to include the minute that was read, but not that
   the printed dates are the right ones for it. A length is likewise proved only for the start and the
   end as they were read.
-- Reading the options, refusing those that clash, reading the ladders' JSON and a width such as `3h`,
-  and checking that the places form a tree.
+- Reading the options and the times in `--hours`, refusing options that clash, reading the ladders' JSON
+  and a width such as `3h`, and checking that the places form a tree.
 - Accepting every valid header and ladder file, and breaking ties between equally blurred descriptions.
 - The names in the release's header, the wording of the messages, the exit code, and keeping cards out of
   any other message that ends the run, such as one about the ladder file.
@@ -169,6 +199,6 @@ Nor is it proved that a run finishes without a panic, and nothing checks what el
 
 The whole command, with its messages, is compared with a plain model on generated records and ladders.
 Those have bands that are weeks wide, cross midnight or don't divide a day, and are run with `--minutes`,
-with `--end` and with neither. test/year.py audits the release of a year's sessions, with lengths and
-without. It checks that unreadable records among them don't change it, and nor do other lengths in the
-same narrowest bands.
+with `--end` and with neither, and with `--hours` and without. test/year.py audits the release of a year's
+sessions, with lengths and without. It checks that unreadable records among them don't change it, and nor
+do other lengths in the same narrowest bands, and that `--hours` changes only its two columns.

@@ -690,6 +690,15 @@ test "a session outside the hours is still released, in a band that includes it"
   })
 }
 
+test "the example's whole day is trimmed to the opening hours" with scenarios {
+  with_tool(() => {
+    expect run_command("-l ladders.json -k 7 --hours 09:00-21:00 sessions.csv") == CommandResult {
+      stdout: output_header + "0,,2027-01-04T09:00,2027-01-04T21:00,Whole city\n".repeat(9),
+      stderr: "blur-sessions: read 9, released 9, withheld 0\n",
+    }
+  })
+}
+
 test "wrong hours are refused, with the right form" with scenarios {
   with_tool(() => {
     for hours in ["09:00-09:00", "9:00-17:00", "09:00-24:30", "21:00-09:00", "-21:00", "''"] {
