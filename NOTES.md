@@ -6,8 +6,8 @@ What should `--hours` do with a session that starts while the library is closed,
 rule 2, and withholding it would change the rows, against rule 8. So for now, an end of a group's band
 that would cut off one of its sessions stays where the ladder put it, and the other end is still trimmed.
 That day goes out as 00:00 to 21:00. The cost is that a reader can tell that someone in the group started
-before opening (or after closing), though not who or at what minute. Is that acceptable, or should such
-records be withheld?
+in the closed time at that end, though not which row is theirs. Is that acceptable, or should such records
+be withheld?
 
 ## Rules that must always hold
 1. Nobody is published in a group of fewer different people than were asked for, however many

@@ -122,9 +122,9 @@ minute is published whole.
 - A record is reported and withheld if one of its kept cells holds its own card, as in "renewed card
   2100417". That takes a card with six or more letters and digits after its leading zeros. Shorter
   cards, and another visitor's card, aren't looked for, and would be published.
-- With `--hours`, an end that wasn't trimmed shows that someone in the group started before opening, or
-  at or after closing. It doesn't show which row is theirs, or the minute. To avoid that, give hours that
-  cover every start.
+- With `--hours`, an end that wasn't trimmed shows that someone in the group started in the closed time
+  that it would have lost, which may be just a few minutes. It doesn't show which row is theirs. To avoid
+  that, give hours that cover every start.
 - Groups come out in the order that they form, which hints at when their sessions began. Sort them:
 
       blur-sessions -l example/ladders.json -k 3 example/sessions.csv > groups.csv
