@@ -135,67 +135,72 @@ minute is published whole.
   counts as a person too, unless you name it with `--not-a-card`.
 
 ## What's proved, and what's tested
-Proved, for any input, and for the options and ladders as they were read:
-- Every published group has at least `--people` different cards, however many sessions each had. Two
-  spellings are one card just when they differ only in case, leading zeros, or characters other than
-  ASCII letters and digits.
+The proofs hold for any input. They begin with the options, ladders and cells as they were read, and end
+with the groups, rows and counts that are ready to print. Reading and printing those is only tested.
+
+Proved about who's hidden:
+- Every group has at least `--people` different cards, however many sessions each had. Two spellings are
+  one card just when they differ only in case, leading zeros, or characters other than ASCII letters and
+  digits.
 - No published session has a placeholder for its card, however it's spelled. That covers each
-  `--not-a-card` and the program's own list. That the list has the eight above is only tested.
+  `--not-a-card` and the program's own list.
 - No published kept cell holds its own session's card, whatever its case or punctuation there, if the
   card has six or more ASCII letters and digits after its leading zeros.
-- No published session's age was read as over 120, or its length as over 1440 minutes.
-- A group's age band, time band, place and any length band include those of each of its sessions. They're
-  made of one rung from each of the oldest session's ladders, and each band is exactly the one that its
-  rung gives, before any trimming. A group has no length band just when its sessions' lengths are unknown
-  or aren't read.
-- `--hours` changes only a group's time band, which still includes each of its sessions' starts. The band
-  never grows, and loses no open minute. It begins at its first open minute and ends after its last,
-  except that an end stays where it was if a session starts beyond all of the band's open minutes on that
-  side. Without `--hours`, nothing is trimmed.
-- With any other length in the same narrowest band, a session gets the same descriptions in the same
-  order, and is company for the same ones of other sessions. That the whole release then stays the same
-  is only tested.
-- A session is settled only when the window is full or the input has ended. It's then released if any
-  combination of its rungs is shared by enough people in the window, and no such combination has fewer
-  steps than the one that's used. Everyone in the window who shares that one goes out with it.
-- The window keeps the ladders and the size that it was given, and never holds more than it may. A step
-  up the age, start or length ladder only merges bands.
-- If the run finishes, each group was published once, and the counts are true: `read` is the number of
-  lines after the header that aren't blank, `released` is the number of sessions in those groups, and
-  `withheld` is the rest.
-- A session's card, age, start, branch and kept cells each come from the one column with that name, and
-  those four columns are never kept. Its length comes from the column that you named, which is none of
-  those and isn't kept either. It's that cell's minutes, or the whole minutes from the start to that end,
-  and is unknown just when the cell is blank.
-- A record is unreadable only if it isn't CSV, has the wrong number of cells, its card, age, start,
-  branch or length can't be read, its age is over 120, its end is before its start, its length is over
-  1440, or its card is a placeholder, looks like a rewritten number or is in a kept cell.
-- A group has a row for each session, with the description and that session's kept cells. `age_from`
-  and `age_to` are the band's first and last ages. The rows have `minutes_from` and `minutes_to` just
-  when lengths were asked for. Those are the band's first and last minutes, or both empty if there's no
-  band. With `--hours`, the description has the trimmed band. Nothing else about the sessions affects
-  those rows, not even the order in which they came.
+- A group has a row for each session, with the group's description and that session's kept cells. Two
+  groups with the same description, after any trimming, and the same kept cells get the same rows in the
+  same order, whoever is in them.
+- With any other length in the same narrowest band, a session could be blurred in just the same ways, and
+  would be company for the same sessions.
 - The release's header is printed once, before any group, and takes nothing from the input. A message
   that refuses the input's header names only a required column or one from an option.
 
-The compiler checks that only the header, groups and the help are printed, that an unreadable record
-is reported only by a line number and a fixed reason, and that a parsed card can't be printed. At run
-time, the program can read only standard input and the two files that you name.
+Proved about the blurring:
+- A group's age band, time band, place and any length band include those of each of its sessions. Each
+  is exactly what a rung of its ladder gives, unless `--hours` trims the time band.
+- `age_from` and `age_to` are the band's first and last ages, and likewise `minutes_from` and `minutes_to`.
+  Rows have those last two just when you ask for lengths, and both are empty just when the length is unknown.
+- The oldest session waits until the window is full or the input has ended. It then goes out with the
+  fewest steps up the ladders that give it enough people in the window, and is withheld only if none do.
+- Everyone in the window who shares that description goes out with it, even if they needed less blurring.
+- A step up the age, start or length ladder only merges bands.
+- `--hours` changes only a group's time band, which never grows, and loses no open minute and no session's
+  start. It begins at its first open minute and ends after its last. But an end stays where it was if
+  trimming it would cut off a session, or the band has no open minute. Without `--hours`, nothing is trimmed.
 
-The proofs stop at these jobs, which are only tested:
-- Splitting a line into cells, reading an age, and turning the rows' cells into CSV.
-- Recognizing a card that was rewritten as a number. The proofs count cards, so they can't tell when
-  one visitor has two.
-- Reading and writing times. A time band is proved to include the minute that was read, but not that
-  the printed dates are the right ones for it. A length is likewise proved only for the start and the
-  end as they were read.
-- Reading the options and the times in `--hours`, refusing options that clash, reading the ladders' JSON
-  and a width such as `3h`, and checking that the places form a tree.
-- Accepting every valid header and ladder file, and breaking ties between equally blurred descriptions.
-- The names in the release's header, the wording of the messages, the exit code, and keeping cards out of
-  any other message that ends the run, such as one about the ladder file.
+Proved about the records:
+- If the run finishes, each group was published once, and the counts are true: `read` is the number of
+  lines after the header that aren't blank, `released` is the number of sessions in those groups, and
+  `withheld` is the rest.
+- The window never holds more than `--window` records, and always uses the ladders that you gave.
+- A session's card, age, start, branch and kept cells each come from the one column with that name. Its
+  length comes from the column that you named. The card, age, start, branch and length columns are never kept.
+- A length is its cell's minutes, or the whole minutes from the start to the end. It's unknown just when
+  the cell is blank.
+- No published session has an age over 120, or a length over 1440 minutes.
+- A record is unreadable only for one of these reasons:
+  - It isn't CSV, or has the wrong number of cells.
+  - Its card, age, start, branch or length can't be read.
+  - Its age is over 120, its length is over 1440, or its end is before its start.
+  - Its card is a placeholder, looks like a rewritten number or is in one of its kept cells.
 
-Nor is it proved that a run finishes without a panic, and nothing checks what else a kept column holds.
+The compiler checks that only the header, groups and the help are printed, that the report of an unreadable
+record has only a line number and a fixed reason, and that a card can't be printed once it's been read. At
+run time, the program can read only standard input and the two files that you name.
+
+These jobs are only tested:
+- Reading the options and the ladder file, refusing options that clash, checking that the places form a
+  tree, and accepting every valid header and ladder file.
+- Splitting a line into cells, deciding whether two column names match, and reading ages and times.
+- Recognizing a card that was rewritten as a number, and having all eight placeholders above on the
+  program's list. The proofs count cards, so they can't tell when one visitor has two.
+- Breaking ties between equally blurred descriptions, and keeping the whole release the same when lengths
+  change within their narrowest bands.
+- Printing the release: that the CSV has every row with all of its cells, that the header has the right
+  names, and that the dates are the right ones for each time band.
+- The messages and the exit code: that each unreadable record is reported with the right line and reason,
+  that each count is printed under its own name, and that no other message that ends the run shows a card.
+
+It isn't proved that a run finishes without a panic, and nothing checks what else a kept column holds.
 
 The whole command, with its messages, is compared with a plain model on generated records and ladders.
 Those have bands that are weeks wide, cross midnight or don't divide a day, and are run with `--minutes`,
