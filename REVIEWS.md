@@ -49,3 +49,55 @@ it says otherwise.
    code was 1.
 9. **`--end` is an hour off when the clocks change.** On the night that they go forward, 01:50 to 03:00 is
    ten minutes, and is published as 60 and over. That matters only to a library that's open then.
+
+## 2027-01-07, at a349f2c
+No bug was found. This review looked where the one above didn't, and its nine questions are still open.
+
+### What was tried
+All of it was on the built program.
+- The command line: options that are repeated, empty or lack a value, odd and huge numbers, odd file
+  names, and README.md's examples and its way to sort.
+- Streams: signals while waiting and while busy, closed streams, pipes that don't block, input a byte at
+  a time, output that fails near its end, a file that grows, and output appended to the input.
+- 1,500 drawn files with shuffled columns and odd kept cells, read back by another CSV reader. Every cell
+  came back, apart from added `'` marks, and shuffling a group's records never changed the release.
+- 6,000 runs with damaged sessions or ladders. None panicked or showed a card, and the counts added up.
+  Cards in a file that was given as the ladders weren't shown either.
+- Exports joined into one, dates from the year 0 to 9999, times with zones, and a year in which one card
+  has 90% of the sessions.
+- Ten years, or 2.9 million records, took 14 seconds and under 2 MB.
+
+### For the owner to decide
+Each was seen, and the worst is first. None counts as a bug: the first is input that README.md doesn't
+provide for, and an owner could fairly want the rest. Runs are as in the review above.
+
+1. **Joined exports whose columns are in different orders can publish cards.** The program takes one file,
+   so months are likely to be joined with `cat`. Every line is then read by the first header. With
+   `--keep activity`, this publishes one visitor as a group, with 2100982 in both rows:
+
+       card,age,start,branch,activity
+       2100417,30,2027-01-31T10:05,Central,web
+       activity,age,start,branch,card
+       web,30,2027-02-01T10:05,Central,2100982
+       printing,30,2027-02-01T10:15,Central,2100982
+
+   If `name` and `activity` change places, names are published. The exit code is 1, but the only report
+   is that line 3's age isn't a whole number, which a harmless repeated header gets too. Should a second
+   header that differs from the first end the run?
+2. **A list in `--not-a-card` is taken for one placeholder.** With `--not-a-card 9999999,8888888`, card
+   9999999 still counts as a person, and gave a lone visitor company. Should a comma be refused there?
+3. **The last of a repeated option wins, with no warning.** `-k 10 -k 2` publishes groups of two. A library
+   that closes for lunch might give `--hours 09:00-12:00 --hours 13:00-17:00`. Starts at 10:05 and 15:00
+   then go out as 00:00 to 17:00. Should a repeat be refused?
+4. **A frequent visitor's kept cells can be worked out.** With `--people 3 --keep note`, one visitor's six
+   "legal aid" sessions went out with two other people's "web". Anyone who knows that they had six learns
+   what they did. README.md warns only of a group whose cells are all the same. Should it warn of this?
+5. **An age of 0 is taken as true.** If an export writes 0 for "unknown", two such adults are published as
+   0 to 12. Likewise, stand-in starts such as `1899-12-30 00:00` are published as real ones. Should a
+   library be able to name those, as it can its placeholder cards?
+6. **README.md's advice on the window is slow for a large library.** A million records from 40 branches,
+   with six time rungs up to `1w` and `--people 10`, took 8 seconds with the default window. With 20,000,
+   which holds a week as advised, they took 56, and 190 with lengths. Without lengths, the wider window
+   saved only 96 more records from being withheld. Should the advice be to try the default first?
+7. **A file that's still being written is read only as far as it went at the start.** An export that grew
+   from 100,000 records to 292,000 during the run gave `read 100000`. Should README.md say so?
