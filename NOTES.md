@@ -1,14 +1,5 @@
 # Notes
 
-## Open question
-What should `--hours` do with a session that starts while the library is closed, as at 08:55 with
-09:00-21:00? Trimming as the ticket says would publish a band that leaves out its true start, against
-rule 2, and withholding it would change the rows, against rule 8. So for now, an end of a group's band
-that would cut off one of its sessions stays where the ladder put it, and the other end is still trimmed.
-That day goes out as 00:00 to 21:00. The cost is that a reader can tell that someone in the group started
-in the closed time at that end, though not which row is theirs. Is that acceptable, or should such records
-be withheld?
-
 ## Rules that must always hold
 1. Nobody is published in a group of fewer different people than were asked for, however many
    sessions one person had. A placeholder never counts toward them, however it's spelled.
@@ -66,6 +57,8 @@ be withheld?
   tells the operator to sort the rows before publishing.
 - Time bands are counted from 0001-01-01T00:00, a Monday, on the wall clock, with no clock changes. A
   width that doesn't divide a day or a week begins at different times on different days.
+- With `--hours`, a session that starts in closed hours isn't withheld. The end of its group's band that
+  would cut it off stays untrimmed, and the other end is still trimmed.
 - With `--hours`, a band that has no open minute is published whole. A session in one of the nights
   within a band doesn't stop the trimming, since the trimmed band still includes it. Nothing is reported
   about sessions outside the hours.
