@@ -287,6 +287,65 @@ test "a band on the ladders may begin above 120" with scenarios {
   })
 }
 
+fn header_differs(line: Int) -> Text {
+  "blur-sessions: line {line} is a header that differs from the first, so the run ends there\n"
+}
+
+test "a header in another order ends the run, and those who are waiting stay unpublished"
+    with scenarios {
+  with_tool(() => {
+    records = """
+      2100417,30,2027-01-31T10:05,Oak,web
+      2100355,41,2027-01-31T10:20,Oak,games
+      2100120,70,2027-01-31T15:05,Elm,web
+      2100648,68,2027-01-31T15:10,Elm,web
+      activity,age,start,branch,card
+      web,30,2027-02-01T10:05,Oak,2100982
+      printing,30,2027-02-01T10:15,Oak,2100982
+      """
+    january = "18,64,2027-01-31T10:00,2027-01-31T11:00,Oak"
+    expect run_in_town(records, "-w 2 --keep activity", ",activity") == CommandResult {
+      exit_code: 2,
+      stdout: "{output_header.trim()},activity\n{january},games\n{january},web\n",
+      stderr: header_differs(6),
+    }
+  })
+}
+
+test "a header that's joined to an unended last line ends the run" with scenarios {
+  with_tool(() => {
+    records = """
+      2100417,30,2027-01-31T10:05,Oak,web,{each("Ann", `"Lee, Ann"`)}card,age,start,branch,name,use
+      2100982,30,2027-02-01T10:05,Oak,Bo,web
+      2100355,41,2027-02-01T10:15,Oak,Cy,web
+      """
+    expect run_in_town(records, "--keep use", ",use,name") == CommandResult {
+      exit_code: 2,
+      stdout: "{output_header.trim()},use\n",
+      stderr: header_differs(2),
+    }
+  })
+}
+
+test "the same header again is skipped, and a record with two of its names is read" with scenarios {
+  with_tool(() => {
+    records = """
+      2100417,30,2027-01-04T09:05,Oak,card,branch
+      \u{feff}Card, AGE ,"start",branch,Paid,booked\r
+      2100982,41,2027-01-04T09:15,Oak,cash,online\r
+      """
+    expect run_in_town(records, "--keep paid --keep booked", ",paid,booked") == CommandResult {
+      stdout: """
+        {output_header.trim()},paid,booked
+        {adults_at_oak},card,branch
+        {adults_at_oak},cash,online
+
+        """,
+      stderr: "blur-sessions: read 2, released 2, withheld 0\n",
+    }
+  })
+}
+
 test "nothing is printed if the options, the ladders or the header are wrong" with scenarios {
   with_tool(() => {
     expect run_with("", "-k 1") == refusal("--people must be at least 2 (see --help)")
