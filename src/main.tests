@@ -778,8 +778,9 @@ fn expect_model(
   window: Int,
   timing: model.Timing = :ignored,
   schedule: model.Schedule = :not_given,
+  layout: model.Layout = model.Layout {},
 ) {
-  expected = library.outcome(visits, people, window, timing, schedule)
+  expected = library.outcome(visits, people, window, timing, schedule, layout)
   unreadable = expected.problems
   counts = "read {visits.size}, released {expected.rows.size}, withheld {expected.withheld + unreadable.size}"
 
@@ -787,10 +788,15 @@ fn expect_model(
   options =
     "-k {people} -w {window} --keep number --not-a-card STAFF {timing.option} {schedule.option}"
   header = if timing is :ignored { output_header } else { length_header }
-  expect run_with(library.input(visits), options) == CommandResult {
-    exit_code: if unreadable.is_empty() { 0 } else { 1 },
+  (exit_code, ending) = match expected.stopped_at {
+    some(line) => (u8(2), header_differs(line))
+    none => (u8(if unreadable.is_empty() { 0 } else { 1 }), "blur-sessions: {counts}\n")
+  }
+
+  expect run_with(library.input(visits, layout), options) == CommandResult {
+    exit_code,
     stdout: "{header.trim()},number\n" + expected.rows.map(row => "{row}\n").join(""),
-    stderr: (unreadable + [counts]).map(message => "blur-sessions: {message}\n").join(""),
+    stderr: unreadable.map(message => "blur-sessions: {message}\n").join("") + ending,
   }
 }
 
@@ -834,6 +840,17 @@ test "they match the model's with opening hours too" (
   schedule: model.Schedule,
 ) with scenarios {
   with_tool(() => expect_model(library, visits, people, people + spare_room, timing, schedule))
+}
+
+test "they match the model's for joined exports, whatever their headers and wherever they are" (
+  visits: List<model.Visit>,
+  people: FewPeople,
+  spare_room: SpareRoom,
+  layout: model.Layout,
+) with scenarios {
+  with_tool(
+    () => expect_model(model.Library {}, visits, people, people + spare_room, layout: layout)
+  )
 }
 
 // Drawn cases seldom have a group with a start right at an opening or a closing.

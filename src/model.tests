@@ -1,6 +1,7 @@
 // A slow, plain version of the whole filter, which calls none of the program's code. Each value has
 // its ladder worked out as the text that's published, and visits look alike if that text is equal.
 import time
+import ./headers { Header, first_names }
 
 // There are few values, so that visits often share them, and they're at the edges of their bands.
 pub table Visitor | card: Str | person: Int {
@@ -132,7 +133,35 @@ pub data Library {
   flaw: Flaw = :no_card,
 }
 
-pub data Outcome { rows: List<Text> = [], withheld: Int = 0, problems: List<Text> = [] }
+// Where a later export begins. `at` wraps around the gaps before, between and after the visits.
+pub data Join { at: u8, header: Header }
+
+// The lines of the input that aren't records.
+pub data Layout { joins: List<Join> = [] }
+
+type Line = header(Header) | record(number: Int, Visit)
+
+// Returns the lines that follow the first header.
+fn Layout.lines(self, visits: [Visit]) -> List<Line> {
+  var lines = List<Line>()
+  for number in 0..=visits.size {
+    for join in @joins {
+      if Int(join.at) % (visits.size + 1) == number { lines.push(:header(join.header)) }
+    }
+
+    if visits.get(number) is some(visit) { lines.push(:record(number, visit)) }
+  }
+
+  lines
+}
+
+// `stopped_at` is the number of the line that ended the run early, if one did.
+pub data Outcome {
+  rows: List<Text> = [],
+  withheld: Int = 0,
+  problems: List<Text> = [],
+  stopped_at: Int? = none,
+}
 
 fn Library.age_rungs(self) -> List<List<Int>> { edge_rungs(@edges, @merged) }
 
@@ -188,16 +217,24 @@ fn Library.stay_cells(self, visit: Visit) -> Text {
 }
 
 // The number on each record shows which of them were released.
-pub fn Library.input(self, visits: [Visit]) -> Text {
-  var text = "card,age,start,branch,minutes,end,number\n"
-  for number, visit in visits {
-    start = time.format(@moment(visit.start))
-    branch = visit.branch.name.upper_ascii()
-    is_guest = visit.visitor is :guest
-    card = if is_guest { @flaw.card } else { visit.visitor.card }
-    years = if is_guest { @flaw.years else visit.age.years } else { visit.age.years }
-    note = if is_guest { @flaw.note } else { "" }
-    text.add("{card},{years},{start[..19]},{branch},{@stay_cells(visit)},{number}{note}\n")
+fn Library.record(self, number: Int, visit: Visit) -> Text {
+  start = time.format(@moment(visit.start))
+  branch = visit.branch.name.upper_ascii()
+  is_guest = visit.visitor is :guest
+  card = if is_guest { @flaw.card } else { visit.visitor.card }
+  years = if is_guest { @flaw.years else visit.age.years } else { visit.age.years }
+  note = if is_guest { @flaw.note } else { "" }
+  "{card},{years},{start[..19]},{branch},{@stay_cells(visit)},{number}{note}\n"
+}
+
+// Every record is in the first header's order, so one after a header that differs is readable.
+pub fn Library.input(self, visits: [Visit], layout: Layout) -> Text {
+  var text = first_names.join(",") + "\n"
+  for line in layout.lines(visits) {
+    text.add(match line {
+      :header(header) => header.line()
+      :record(number, visit) => @record(number, visit)
+    })
   }
 
   text
@@ -306,18 +343,25 @@ pub fn Library.outcome(
   window: Int,
   timing: Timing,
   schedule: Schedule,
+  layout: Layout,
 ) -> Outcome {
   var found = Outcome {}, held = List<Record>()
-  for number, visit in visits {
+  for at, line in layout.lines(visits) {
+    line_number = at + 2
+    if line is :header(header) and header.differs() {
+      return Outcome { ..found, stopped_at: line_number }
+    }
+
+    :record(number, visit) = line else continue
     if @problem(visit, timing) is some(reason) {
-      found.problems.push("line {number + 2} is withheld: {reason}")
+      found.problems.push("line {line_number} is withheld: {reason}")
       continue
     }
 
+    if held.size == window { settle(people, schedule, edit held, edit found) }
     descriptions = @descriptions(visit, timing)
     start = @moment(visit.start)
     held.push(Record { number, person: visit.visitor.person, start, descriptions })
-    if held.size == window { settle(people, schedule, edit held, edit found) }
   }
 
   while not held.is_empty() { settle(people, schedule, edit held, edit found) }
