@@ -5,7 +5,7 @@
    sessions one person had. A placeholder never counts toward them, however it's spelled.
 2. A published age band, time band, place and length band always include the session's true ones. A
    session of unknown length is never published in a length band, or with one whose length is known.
-3. Every record that's read is released once or withheld, and the counts add up.
+3. In a run that finishes, every record that's read is released once or withheld, and the counts add up.
 4. No card number is ever printed, not even in an error message. In kept cells the rule has a limit:
    none that's published holds its own session's card, if that has six or more letters and digits after
    its leading zeros. Shorter cards, and another visitor's card, aren't looked for.
@@ -16,6 +16,7 @@
    Changing readable lengths within their narrowest bands never changes the release.
 8. `--hours` changes nothing but `start_from` and `start_before`. The same rows go out in the same groups
    and order, with the same counts and exit code.
+9. No record that follows a header that differs from the first is ever published.
 
 ## Other rules
 - Columns besides age, start, branch and the one that gives the length are published only by `--keep`,
@@ -45,6 +46,10 @@
   takes no room in the window. A blank line isn't a record.
 - A quoted cell can't span lines. Each line is read as a record of its own, even a line of a note that
   looks like a whole record.
+- A later header needs three different names, each as a whole cell, and is a header even if it could be
+  read as a record. A line that isn't UTF-8 CSV can be one too, and then it always differs. If its quotes are
+  wrong, its cells are taken to be what's between its commas, without any quotes.
+- The records that are still in the window at a differing header aren't published, even if they have company.
 - Column names ignore ASCII case, and branch names don't. Spaces around a column name, an age, a start,
   a branch, minutes or an end are ignored, and so are those around a place's name on the ladders.
 - "Oldest" means first in the input. Records that are out of time order are accepted.

@@ -41,12 +41,17 @@ work grows with the window: 292,000 records took 2 seconds with the default, 10 
 minutes with all of them in it. So sort a file that's out of order, and don't widen the window for it.
 
 The exit code is 0 for success, and 1 if the release is complete but some records were unreadable and
-so withheld. It's 2 if the options, the ladders or the header are wrong, or reading or writing failed.
+so withheld. It's 2 if the options, the ladders or a header are wrong, or reading or writing failed.
 
 ## Input
 The sessions are UTF-8 CSV, from a file or standard input, with one record on each line. The header
 names the columns `card`, `age` (whole years), `start` and `branch`. A start is a local time with no
 zone, such as `2027-01-04T09:02` or `2027-01-04 09:02:30`.
+
+Exports can be joined into one file. A later line is a header if its cells have at least three of those
+four names. If it has just the first header's names, in the same order, it's skipped. Otherwise the run
+ends there, with exit code 2 and the line's number. Groups that have gone out stay, but nothing more is
+published, and no counts are printed. A later header with fewer than three of the names isn't recognized.
 
 Export the cards as text. A record whose card was rewritten as a number, such as `2100417.0` or
 `2.10042E+13`, is reported and withheld, since its owner could otherwise count as two people.
@@ -169,8 +174,8 @@ Proved about the blurring:
 
 Proved about the records:
 - If the run finishes, each group was published once, and the counts are true: `read` is the number of
-  lines after the header that aren't blank, `released` is the number of sessions in those groups, and
-  `withheld` is the rest.
+  lines after the first header that aren't blank or headers, `released` is the number of sessions in those
+  groups, and `withheld` is the rest.
 - The window never holds more than `--window` records, and always uses the ladders that you gave.
 - A session's card, age, start, branch and kept cells each come from the one column with that name. Its
   length comes from the column that you named. The card, age, start, branch and length columns are never kept.

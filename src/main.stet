@@ -9,7 +9,7 @@ import ./card { Card, Placeholder, placeholder_cards }
 import ./group { Group, People, people_in }
 import ./hours { Hours }
 import ./ladder_file { InvalidLadders }
-import ./records { BadHeader, BadRecord, Columns, LengthSource }
+import ./records { BadHeader, BadRecord, Columns, LengthSource, is_header }
 import ./release
 import ./window { Capacity, Window }
 
@@ -95,11 +95,11 @@ spec fn sessions_in_groups() -> Int {
   })
 }
 
-// Counts the lines after the header that aren't blank.
+// Counts the lines after the first header that aren't blank or headers.
 spec fn records_so_far() -> Int {
   reads = io.Reader.read_line.calls
   reads[min(1, reads.size)..].count(
-    call => call.result is some(some(line)) and not line.trim().is_empty()
+    call => call.result is some(some(line)) and not line.trim().is_empty() and not is_header(line)
   )
 }
 
@@ -220,6 +220,11 @@ fn blur(options: Options) -> Bool {
 
     line_number += 1
     if line.trim().is_empty() { continue }
+    if is_header(line) {
+      if columns.are_named_by(line) { continue }
+      fail BadHeader.differs(line_number)
+    }
+
     session = columns.parse(line, ladders, placeholders) catch BadRecord(problem) {
       report_unreadable(line_number, problem)
       window.withhold_unreadable()

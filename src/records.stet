@@ -13,6 +13,7 @@ pub type BadHeader =
   | repeated_column(Text)
   | private_column(Text)
   | not_a_length(Text)
+  | differs(line_number: Int)
 
 pub fn BadHeader.message(self) -> Text {
   match self {
@@ -22,6 +23,8 @@ pub fn BadHeader.message(self) -> Text {
     :repeated_column(name) => "the header has more than one column named {name}"
     :private_column(name) => "the column {name} can't be kept, since it could identify a visitor"
     :not_a_length(name) => "the column {name} can't give the length, since it has another use"
+    :differs(number) =>
+      "line {number} is a header that differs from the first, so the run ends there"
   }
 }
 
@@ -50,9 +53,9 @@ pub data LengthSource { form: LengthForm, name: Text }
 
 data LengthColumn { form: LengthForm, at: Size }
 
-// Where each column is in a record.
+// Where each column is in a record. `keys` has all of the header's names, as they're matched.
 pub type Columns {
-  count: Size,
+  keys: List<Text>,
   card: Size,
   age: Size,
   start: Size,
@@ -60,7 +63,7 @@ pub type Columns {
   length: LengthColumn?,
   kept: List<Size>,
 }
-  claim every at in [@card, @age, @start, @branch] + @kept { at < @count }
+  claim every at in [@card, @age, @start, @branch] + @kept { at < @keys.size }
 
   // Neither the card nor anything that has to be blurred is published as it is.
   claim every at in @kept {
@@ -69,7 +72,7 @@ pub type Columns {
 
   // The length has a column to itself, which isn't published as it is either.
   claim if @length is some(column) {
-    column.at < @count and not ([@card, @age, @start, @branch] + @kept).has(column.at)
+    column.at < @keys.size and not ([@card, @age, @start, @branch] + @kept).has(column.at)
   }
 
 // Returns whether this column has the name, and no other does.
@@ -85,7 +88,7 @@ pub fn Columns.from_header(
 ) -> Columns {
   claim if succeeds {
     split_cells(line) is some(names)
-      and result.count == names.size
+      and result.keys == names.map(name => column_key(name))
       and is_only_column(names, result.card, "card")
       and is_only_column(names, result.age, "age")
       and is_only_column(names, result.start, "start")
@@ -129,7 +132,27 @@ pub fn Columns.from_header(
     kept.push(at)
   }
 
-  Columns { count: names.size, card, age, start, branch, length, kept }
+  Columns { keys: column_keys(names), card, age, start, branch, length, kept }
+}
+
+const required_keys: List<Text> = ["card", "age", "start", "branch"]
+
+// A header that's run into an unended last line has lost one of its names.
+const min_header_names = 3
+
+// Returns whether a line after the first header is the header of another export.
+pub fn is_header(line: [u8]) -> Bool {
+  // This rules out nearly every record, without the cost of splitting it twice.
+  lowercase = line.lower_ascii()
+  if required_keys.count(key => lowercase.contains(key)) < min_header_names { return false }
+
+  keys = column_keys(salvage_cells(line))
+  required_keys.count(key => keys.has(key)) >= min_header_names
+}
+
+// Returns whether the line has just the first header's names, in the same order.
+pub fn Columns.are_named_by(self, line: [u8]) -> Bool {
+  split_cells(line) is some(names) and column_keys(names) == @keys
 }
 
 // Returns whether a record has this length. It's unknown only if there's no cell, or that's empty.
@@ -151,7 +174,7 @@ pub fn Columns.parse(self, line: [u8], ladders: Ladders, placeholders: Set<Card>
   // Each part of the session comes from its own cell, so no kept cell is the card's.
   claim if succeeds {
     split_cells(line) is some(cells)
-      and cells.size == @count
+      and cells.size == @keys.size
       and Card.parse(cells[@card]) == result.card
       and not is_rewritten_number(cells[@card])
       and not placeholders.has(result.card)
@@ -165,7 +188,7 @@ pub fn Columns.parse(self, line: [u8], ladders: Ladders, placeholders: Set<Card>
 
   // A record is refused only if one of those can't be read, or a kept cell holds its card.
   claim if split_cells(line) is some(cells)
-      and cells.size == @count
+      and cells.size == @keys.size
       and Card.parse(cells[@card]) is some(card)
       and not is_rewritten_number(cells[@card])
       and not placeholders.has(card)
@@ -179,7 +202,7 @@ pub fn Columns.parse(self, line: [u8], ladders: Ladders, placeholders: Set<Card>
   }
 
   cells = split_cells(line) else fail BadRecord.not_csv
-  if cells.size != @count { fail BadRecord.wrong_cell_count }
+  if cells.size != @keys.size { fail BadRecord.wrong_cell_count }
 
   card = Card.parse(cells[@card]) else fail BadRecord.no_card
   if is_rewritten_number(cells[@card]) { fail BadRecord.rewritten_card }
@@ -206,12 +229,22 @@ fn split_cells(line: [u8]) -> List<Text>? {
   rows.pop()
 }
 
+// Returns the cells of any line. One with a stray or unclosed quote is cut at every comma, since a
+// damaged header mustn't pass for an unreadable record. Those after it would be misread.
+fn salvage_cells(line: [u8]) -> List<Text> {
+  text = line.utf8_lossy()
+  split_cells(text)
+    else text.trim_prefix("\u{feff}").replace(`"`, "").split(',').map(cell => copy cell)
+}
+
 pub fn column_key(name: Str) -> Text { name.trim().lower_ascii() }
+
+fn column_keys(names: [Text]) -> List<Text> { names.map(name => column_key(name)) }
 
 fn find_column(names: [Text], wanted: Str) -> Size {
   claim if succeeds { is_only_column(names, result, wanted) }
 
-  keys = names.map(name => column_key(name))
+  keys = column_keys(names)
   key = column_key(wanted)
   if keys.count(each => each == key) > 1 { fail BadHeader.repeated_column(wanted) }
   keys.find(key) else fail BadHeader.missing_column(wanted)
