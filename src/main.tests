@@ -189,6 +189,35 @@ test "a placeholder matches a whole card, however it's spelled" with scenarios {
   })
 }
 
+test "what databases and spreadsheets write for a missing card is nobody" with scenarios {
+  with_tool(() => {
+    records = """
+      21004170,30,2027-01-04T09:02,Oak
+      \\N,30,2027-01-04T09:10,Oak
+      nil,30,2027-01-04T09:11,Oak
+      Undefined,30,2027-01-04T09:12,Oak
+      (blank),30,2027-01-04T09:13,Oak
+      #VALUE!,30,2027-01-04T09:14,Oak
+      #REF!,30,2027-01-04T09:15,Oak
+      #NAME?,30,2027-01-04T09:16,Oak
+      #NUM!,30,2027-01-04T09:17,Oak
+      #DIV/0!,30,2027-01-04T09:18,Oak
+      #ERROR!,30,2027-01-04T09:19,Oak
+      N1,70,2027-01-05T11:05,Elm
+      REF2,68,2027-01-05T11:15,Elm
+      """
+    expect run_in_town(records) == CommandResult {
+      exit_code: 1,
+      stdout: output_header + "65,,2027-01-05T11:00,2027-01-05T12:00,Elm\n".repeat(2),
+      stderr: report_of(
+        [3, 4, 5, 6, 7, 8, 9, 10, 11, 12],
+        placeholder_reason,
+        "read 13, released 2, withheld 11",
+      ),
+    }
+  })
+}
+
 test "a library can add placeholders of its own" with scenarios {
   with_tool(() => {
     records = """
