@@ -2,7 +2,7 @@
 import random
 import server/scenarios { CommandResult, run_command, start_command, write_file }
 import ./model
-import ./spellings { Number, Spelling }
+import ./spellings { Number, Spelling, Typing }
 
 const example_ladders: [u8] = embed "../example/ladders.json"
 const example_sessions: [u8] = embed "../example/sessions.csv"
@@ -216,6 +216,51 @@ test "what databases and spreadsheets write for a missing card is nobody" with s
       ),
     }
   })
+}
+
+// These are the ones that README.md promises.
+const promised_placeholders: List<Text> = [
+  "GUEST",
+  "VISITOR",
+  "N/A",
+  "NaN",
+  "NULL",
+  "NONE",
+  "UNKNOWN",
+  "0",
+  `\N`,
+  "NIL",
+  "undefined",
+  "(blank)",
+  "#VALUE!",
+  "#REF!",
+  "#NAME?",
+  "#NUM!",
+  "#DIV/0!",
+  "#ERROR!",
+]
+
+fn sessions_at_oak(cards: [Text]) -> Text {
+  cards.map(card => "{card},30,2027-01-04T09:02,Oak").join("\n")
+}
+
+// Runs on a visitor's session and then these cards', and expects each of those to be nobody.
+fn expect_nobody(cards: [Text], options: Str = "") {
+  records = sessions_at_oak(["visitor 1"] + cards)
+  total = cards.size + 1
+  expect run_in_town(records, options) == CommandResult {
+    exit_code: 1,
+    stdout: output_header,
+    stderr: report_of(
+      List.filled_by(cards.size, at => at + 3),
+      placeholder_reason,
+      "read {total}, released 0, withheld {total}",
+    ),
+  }
+}
+
+test "every placeholder is nobody, however it's typed" (typing: Typing) with scenarios {
+  with_tool(() => expect_nobody(promised_placeholders.map(text => typing.of(text))))
 }
 
 test "a library can add placeholders of its own" with scenarios {

@@ -1,4 +1,4 @@
-// The ways in which people, spreadsheets and scripts write a card that's all digits.
+// The ways in which people, spreadsheets and scripts write a card.
 
 type Leading = Int where 1 <= it <= 99_999_999_999_999
 type Zeros = Int where 0 <= it <= 4
@@ -51,6 +51,28 @@ fn in_thousands(digits: Str, style: Style) -> Text {
   in_thousands(digits[..at], style) + style.thousands + digits[at..]
 }
 
+pub type Case = as_given | upper | lower
+
+pub table Gap | text: Str {
+  nothing     | ""
+  space       | " "
+  dash        | "-"
+  star        | "*"
+}
+
+// What's ignored in any card.
+pub data Typing { zeros: Zeros, case: Case, gap: Gap }
+
+pub fn Typing.of(self, card: Str) -> Text {
+  cased = match @case {
+    :as_given => copy card
+    :upper => card.upper_ascii()
+    :lower => card.lower_ascii()
+  }
+
+  ("0".repeat(@zeros) + cased).char_list().map(char => "{char}").join(@gap.text)
+}
+
 test "these are the spellings that exports have" {
   card = Number { leading: 210_041, zeros: 1 }
   expect card.written(:padded(2)) == "002100410"
@@ -59,4 +81,5 @@ test "these are the spellings that exports have" {
   expect card.written(:fixed(:german, 2)) == "2.100.410,00"
   expect card.written(:scientific(:plain, 2, :excel)) == "2.10E+06"
   expect card.written(:one_digit_scientific) == "2e+06"
+  expect Typing { zeros: 1, case: :lower, gap: :dash }.of("A21") == "0-a-2-1"
 }
