@@ -24,7 +24,7 @@
 - Two cards are one person if they differ only in case, leading zeros, or characters other than ASCII
   letters and digits. A record with no such letter or digit in its card, such as an empty one, is
   unreadable.
-- A placeholder matches a whole card by that same rule, so `n/a` and `000` are placeholders, and
+- A placeholder matches a whole card by that same rule, so `n/a`, `000`, `N` and `ref` are placeholders, and
   `GUEST7` is an ordinary card.
 - A record is also unreadable if its card is a number with an exponent, as in `2.10042E+13`, or with
   only zeros after its last point or comma, as in `2100417.0` or `2,100,000`. That holds even if the whole

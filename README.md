@@ -57,7 +57,8 @@ Export the cards as text. A record whose card was rewritten as a number, such as
 `2.10042E+13`, is reported and withheld, since its owner could otherwise count as two people.
 
 A placeholder isn't a person, so a record whose card is `GUEST`, `VISITOR`, `N/A`, `NaN`, `NULL`, `NONE`,
-`UNKNOWN` or `0` is reported and withheld too. Add your library's own with `--not-a-card`.
+`UNKNOWN` or `0` is reported and withheld too. So is one with `\N`, `NIL`, `undefined`, `(blank)`, `#VALUE!`,
+`#REF!`, `#NAME?`, `#NUM!`, `#DIV/0!` or `#ERROR!`. Add your library's own with `--not-a-card`.
 
 A record with an age over 120, such as 999 for "unknown" or a year of birth, is also reported and
 withheld. The limit doesn't apply to the ladders.
@@ -196,7 +197,7 @@ These jobs are only tested:
 - Reading the options and the ladder file, refusing options that clash, checking that the places form a
   tree, and accepting every valid header and ladder file.
 - Splitting a line into cells, deciding whether two column names match, and reading ages and times.
-- Recognizing a card that was rewritten as a number, and having all eight placeholders above on the
+- Recognizing a card that was rewritten as a number, and having all of the placeholders above on the
   program's list. The proofs count cards, so they can't tell when one visitor has two.
 - Breaking ties between equally blurred descriptions, and keeping the whole release the same when lengths
   change within their narrowest bands.

@@ -61,7 +61,24 @@ test "a card is shown by all of its letters and digits, in a row" {
 pub type Placeholder = Text where Card.parse(it) is not none, "needs an ASCII letter or digit"
 
 const usual_placeholders: List<Text> = [
-  "GUEST", "VISITOR", "N/A", "NaN", "NULL", "NONE", "UNKNOWN", "0",
+  "GUEST",
+  "VISITOR",
+  "N/A",
+  "NaN",
+  "NULL",
+  "NONE",
+  "UNKNOWN",
+  "0",
+  `\N`,
+  "NIL",
+  "undefined",
+  "(blank)",
+  "#VALUE!",
+  "#REF!",
+  "#NAME?",
+  "#NUM!",
+  "#DIV/0!",
+  "#ERROR!",
 ]
 
 // `own` has those that the library adds.
