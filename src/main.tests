@@ -319,6 +319,47 @@ test "a card is found in any kept cell, however it's spelled there" with scenari
   })
 }
 
+test "a barcode isn't company for its own digits, if it has six of them" with scenarios {
+  with_tool(() => {
+    records = """
+      21004170,30,2027-01-04T09:02,Oak
+      A21004170B,30,2027-01-04T09:12,Oak
+      0d-0021004170-c,30,2027-01-04T09:22,Oak
+      12345,30,2027-01-05T09:02,Oak
+      A012345B,41,2027-01-05T09:12,Oak
+      123456,30,2027-01-06T09:02,Oak
+      A123456B,30,2027-01-06T09:12,Oak
+      654321,30,2027-01-07T09:02,Oak
+      A654321E,41,2027-01-07T09:12,Oak
+      """
+    expect run_in_town(records) == CommandResult {
+      stdout: output_header
+        + "18,64,2027-01-05T09:00,2027-01-05T10:00,Oak\n".repeat(2)
+        + "18,64,2027-01-07T09:00,2027-01-07T10:00,Oak\n".repeat(2),
+      stderr: "blur-sessions: read 9, released 4, withheld 5\n",
+    }
+  })
+}
+
+test "a barcode's digits are sought in kept cells, and can be a placeholder" with scenarios {
+  with_tool(() => {
+    records = """
+      A21004170B,30,2027-01-04T09:02,Oak,renewed 21004170
+      A9999999B,30,2027-01-04T09:05,Oak,games
+      no card,30,2027-01-04T09:07,Oak,games
+      A21009820B,41,2027-01-04T09:12,Oak,web
+      21003550,50,2027-01-04T09:22,Oak,printing
+      """
+    options = "--keep note --not-a-card {each("9999999", "C09999999D")} --not-a-card 'NO CARD'"
+    expect run_in_town(records, options, ",note") == CommandResult {
+      exit_code: 1,
+      stdout: "{output_header.trim()},note\n{adults_at_oak},printing\n{adults_at_oak},web\n",
+      stderr: "blur-sessions: line 2 is withheld: {kept_card_reason}\n"
+        + report_of([3, 4], placeholder_reason, "read 5, released 2, withheld 3"),
+    }
+  })
+}
+
 test "a short card isn't looked for, and a column that isn't kept doesn't matter" with scenarios {
   with_tool(() => {
     records = """
