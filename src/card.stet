@@ -34,6 +34,21 @@ pub fn Card.parse(text: Str) -> Card? {
   Card { key: symbols[symbols.skip(0, "0")..].lower_ascii() }
 }
 
+// However a barcode is typed, it's the same person as its digits alone.
+pub proof fn barcode_is_its_digits(
+  barcode: Str,
+  digits: Str,
+  start: u8,
+  stop: u8,
+  zeros: [Size; 2],
+) {
+  require digits.size >= 6, digits[0] != '0', every byte in digits.bytes { byte is '0'..='9' }
+  require start is 'a'..='d', stop is 'a'..='d'
+  require lowercase_symbols(barcode)
+    == repeated_byte('0', zeros[0]) + [start] + repeated_byte('0', zeros[1]) + digits.bytes + [stop]
+  claim Card.parse(barcode) == Card.parse(digits)
+}
+
 expect Card.parse("a1234") == Card.parse(each("A1234", " a 12-34 ", "00A1234"))
 expect Card.parse("a1234") != Card.parse(each("b1234", "a12340", "a01234", "1234"))
 expect Card.parse("0") is not none

@@ -2,7 +2,7 @@
 import random
 import server/scenarios { CommandResult, run_command, start_command, write_file }
 import ./model
-import ./spellings { Number, Spelling, Typing }
+import ./spellings { Barcode, Number, Spelling, Typing }
 
 const example_ladders: [u8] = embed "../example/ladders.json"
 const example_sessions: [u8] = embed "../example/sessions.csv"
@@ -129,6 +129,19 @@ test "two visitors with different numbers are company, even if only a last zero 
     (card, other_card) = (number.digits(), other.digits())
     expect rows_for_cards(card, card + "0") == 2
     expect rows_for_cards(card, other_card) == if card == other_card { 0 } else { 2 }
+  })
+}
+
+test "a barcode is one person with or without its letters, just if it has six digits" (
+  number: Number,
+  barcode: Barcode,
+  other: Barcode,
+) with scenarios {
+  with_tool(() => {
+    digits = number.digits()
+    expect rows_for_cards(digits, barcode.of(digits)) == if digits.size >= 6 { 0 } else { 2 }
+    expect rows_for_cards(barcode.of("{digits}00000"), other.of("{digits}00000")) == 0
+    expect rows_for_cards(barcode.of(digits), barcode.of("{digits}0")) == 2
   })
 }
 

@@ -73,6 +73,15 @@ pub fn Typing.of(self, card: Str) -> Text {
   ("0".repeat(@zeros) + cased).char_list().map(char => "{char}").join(@gap.text)
 }
 
+pub type Letter = a | b | c | d
+
+// A number between its start and stop letters.
+pub data Barcode { start: Letter, zeros: Zeros, stop: Letter, typing: Typing }
+
+pub fn Barcode.of(self, digits: Str) -> Text {
+  @typing.of("{@start.name}{"0".repeat(@zeros)}{digits}{@stop.name}")
+}
+
 test "these are the spellings that exports have" {
   card = Number { leading: 210_041, zeros: 1 }
   expect card.written(:padded(2)) == "002100410"
