@@ -2,7 +2,8 @@
 
 ## Rules that must always hold
 1. Nobody is published in a group of fewer different people than were asked for, however many
-   sessions one person had. A placeholder never counts toward them, however it's spelled.
+   sessions one person had. A placeholder never counts toward them, however it's spelled. A barcode of
+   six or more digits is one person, with or without its start and stop letters.
 2. A published age band, time band, place and length band always include the session's true ones. A
    session of unknown length is never published in a length band, or with one whose length is known.
 3. In a run that finishes, every record that's read is released once or withheld, and the counts add up.
@@ -24,16 +25,19 @@
 - Two cards are one person if they differ only in case, leading zeros, or characters other than ASCII
   letters and digits. A record with no such letter or digit in its card, such as an empty one, is
   unreadable.
-- A placeholder matches a whole card by that same rule, so `n/a`, `000`, `N` and `ref` are placeholders, and
-  `GUEST7` is an ordinary card.
+- If what's left of a card is a letter from A to D, only digits and a letter from A to D, it's the same card
+  as those digits, if there are six or more after their own leading zeros. So `0d-0021004170-c` is
+  `21004170`, but `A012345B` isn't `12345`, and `A000000B` isn't `0`.
+- A placeholder matches a whole card by those same rules, so `n/a`, `000`, `N` and `ref` are placeholders,
+  and `GUEST7` is an ordinary card.
 - A record is also unreadable if its card is a number with an exponent, as in `2.10042E+13`, or with
   only zeros after its last point or comma, as in `2100417.0` or `2,100,000`. That holds even if the whole
   file is written that way. `12E34` is an ordinary card.
 - A last card that's cut short with the file can't be told from a real one, and counts as a person.
   Last minutes that are cut short are likewise read as they stand.
 - A kept cell holds a card if the card's ASCII letters and digits, without leading zeros, appear in a
-  row among the cell's, ignoring case. So `00A21004` is found in "lost a-21 0045". Each kept cell is
-  searched by itself, and columns that aren't kept don't matter.
+  row among the cell's, ignoring case. So `00A21004` is found in "lost a-21 0045". For a barcode, its
+  digits are enough. Each kept cell is searched by itself, and columns that aren't kept don't matter.
 - A length is a whole number of minutes from 0 to 1440. From an end time, it's rounded down before that
   limit applies, so 24 hours and 59 seconds is accepted. Fractions of a second count, to the
   millisecond, and an end that's before its start by any of them is unreadable.

@@ -56,6 +56,10 @@ published, and no counts are printed. A later header with fewer than three of th
 Export the cards as text. A record whose card was rewritten as a number, such as `2100417.0` or
 `2.10042E+13`, is reported and withheld, since its owner could otherwise count as two people.
 
+A barcode of six or more digits, after their leading zeros, is the same card with or without its start and
+stop letters, which run from A to D. So `A21004170B` is `21004170`, as a person, as a placeholder and when
+it's looked for in a kept cell.
+
 A placeholder isn't a person, so a record whose card is `GUEST`, `VISITOR`, `N/A`, `NaN`, `NULL`, `NONE`,
 `UNKNOWN` or `0` is reported and withheld too. So is one with `\N`, `NIL`, `undefined`, `(blank)`, `#VALUE!`,
 `#REF!`, `#NAME?`, `#NUM!`, `#DIV/0!` or `#ERROR!`. Add your library's own with `--not-a-card`.
@@ -146,12 +150,13 @@ with the groups, rows and counts that are ready to print. Reading and printing t
 
 Proved about who's hidden:
 - Every group has at least `--people` different cards, however many sessions each had. Two spellings are
-  one card just when they differ only in case, leading zeros, or characters other than ASCII letters and
-  digits.
+  one card just when they differ only in case, leading zeros, characters other than ASCII letters and
+  digits, or the start and stop letters of a barcode of six or more digits.
 - No published session has a placeholder for its card, however it's spelled. That covers each
   `--not-a-card` and the program's own list.
 - No published kept cell holds its own session's card, whatever its case or punctuation there, if the
-  card has six or more ASCII letters and digits after its leading zeros.
+  card has six or more ASCII letters and digits after its leading zeros. Nor does it hold such a barcode's
+  digits alone.
 - A group has a row for each session, with the group's description and that session's kept cells. Two
   groups with the same description, after any trimming, and the same kept cells get the same rows in the
   same order, whoever is in them.

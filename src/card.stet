@@ -14,24 +14,52 @@ fn letters_and_digits(text: Str) -> List<u8> {
   text.bytes.filter(byte => byte.is_digit() or byte.is_letter())
 }
 
+fn without_leading_zeros(symbols: [u8]) -> [u8] { symbols[symbols.skip(0, "0")..] }
+
+// A shorter number between two letters may well be a card of its own.
+const min_barcode_digits = 6
+
+// Returns the number between a barcode's start and stop letters, or none if this isn't a barcode.
+fn barcode_number(symbols: [u8]) -> [u8]? {
+  if symbols.size < 2 or symbols[0] is not 'a'..='d' or symbols.last() is not some('a'..='d') {
+    return none
+  }
+
+  number = without_leading_zeros(symbols[1..symbols.size - 1])
+  if number.size >= min_barcode_digits and number.all(byte => byte.is_digit()) {
+    number
+  } else {
+    none
+  }
+}
+
 // Returns none if the text has no ASCII letter or digit, since nothing then says who the visitor
 // is.
 //
-// One card that's typed in two ways mustn't count as two people, so case, punctuation and leading
-// zeros are ignored. Taking two people for one is the safe mistake: it only blurs more.
+// One card that's typed in two ways mustn't count as two people, so case, punctuation, leading
+// zeros and a barcode's letters are ignored. Taking two people for one is the safe mistake: it only
+// blurs more.
 pub fn Card.parse(text: Str) -> Card? {
   spec spelling = lowercase_symbols(text)
   claim (result is none) == spelling.is_empty()
 
-  // The key is all of that spelling but its leading zeros.
+  // The key is all of that spelling but its leading zeros, unless that leaves a barcode. Then it's
+  // the digits between the letters, without their own leading zeros.
+  spec rest = spelling[spelling.skip(0, "0")..]
+  spec inner = if rest.size >= 2 { rest[1..rest.size - 1] } else { [] }
+  spec digits = inner[inner.skip(0, "0")..]
+  spec is_barcode = digits.size >= 6
+    and rest[0] is 'a'..='d'
+    and rest[rest.size - 1] is 'a'..='d'
+    and every byte in inner { byte is '0'..='9' }
   claim if result is some(card) {
-    card.key.first() != '0'
-      and spelling == repeated_byte('0', spelling.size - card.key.size) + card.key
+    card.key == if is_barcode { digits } else { rest }
   }
 
-  symbols = letters_and_digits(text)
+  symbols = letters_and_digits(text).lower_ascii()
   if symbols.is_empty() { return none }
-  Card { key: symbols[symbols.skip(0, "0")..].lower_ascii() }
+  significant = without_leading_zeros(symbols)
+  Card { key: barcode_number(significant) else significant }
 }
 
 // However a barcode is typed, it's the same person as its digits alone.
@@ -52,6 +80,11 @@ pub proof fn barcode_is_its_digits(
 expect Card.parse("a1234") == Card.parse(each("A1234", " a 12-34 ", "00A1234"))
 expect Card.parse("a1234") != Card.parse(each("b1234", "a12340", "a01234", "1234"))
 expect Card.parse("0") is not none
+
+expect Card.parse("123456")
+  != Card.parse(each("a123456", "123456b", "e123456b", "a123456e", "aa123456b"))
+
+expect Card.parse("123x456") != Card.parse("a123x456b")
 expect Card.parse(each("", " ", "--")) is none
 
 // A shorter card would turn up by chance, as card 30 does in 30 minutes.

@@ -4,22 +4,25 @@ import time
 import ./headers { Header, first_names }
 
 // There are few values, so that visits often share them, and they're at the edges of their bands.
-pub table Visitor | card: Str | person: Int {
-  ann             | "71"      | 1
-  ann_respelled   | "07-1"    | 1
-  bob             | "72"      | 2
-  cy              | "73"      | 3
-  di              | "74"      | 4
-  guest           | ""        | 0
+pub table Visitor | card: Str   | person: Int {
+  ann             | "71"        | 1
+  ann_respelled   | "07-1"      | 1
+  bob             | "720001"    | 2
+  bob_scanned     | "A0720001D" | 2
+  cy              | "73"        | 3
+  di              | "74"        | 4
+  guest           | ""          | 0
 }
 
 // What's wrong with a guest's records, all of which are unreadable.
-pub table Flaw    | card: Str | years: Int? | note: Str   | reason: Str {
-  no_card         | ""        | none        | ""          | "it has no card number"
-  placeholder     | "0 n/a"   | none        | ""          | "the card is a placeholder"
-  own_placeholder | "Staff"   | none        | ""          | "the card is a placeholder"
-  card_in_note    | "0B75123" | none        | " b-75 123" | "a kept cell holds its card number"
-  impossible_age  | "75"      | 121         | ""          | "the age is over 120"
+pub table Flaw    | card: Str  | years: Int? | note: Str   | reason: Str {
+  no_card         | ""         | none        | ""          | "it has no card number"
+  placeholder     | "0 n/a"    | none        | ""          | "the card is a placeholder"
+  own_placeholder | "Staff"    | none        | ""          | "the card is a placeholder"
+  empty_cell      | `\N`       | none        | ""          | "the card is a placeholder"
+  card_in_note    | "0B75123"  | none        | " b-75 123" | "a kept cell holds its card number"
+  digits_in_note  | "B751234C" | none        | " 751234"   | "a kept cell holds its card number"
+  impossible_age  | "75"       | 121         | ""          | "the age is over 120"
 }
 
 pub table Age | years: Int {
