@@ -491,6 +491,25 @@ test "nothing is printed if the options, the ladders or the header are wrong" wi
   })
 }
 
+test "an option can't be repeated, in either spelling, even with the same value" with scenarios {
+  with_tool(() => {
+    (options, name) = each(
+      ("--people 10 --people 2", "--people"),
+      ("-k 10 -k 2", "--people"),
+      ("-k2 --people=2", "--people"),
+      ("--people 2 -k 2", "--people"),
+      ("-k 2 -l ladders.json", "--ladders"),
+      ("-k 2 --ladders ladders.json", "--ladders"),
+      ("-w 1000 -k 2 --window 1000", "--window"),
+      ("-k 2 -w 5 -w 9", "--window"),
+      ("-k 2 --minutes minutes --minutes minutes", "--minutes"),
+      ("-k 2 --end end --end end", "--end"),
+      ("-k 2 --hours 09:00-12:00 --hours 13:00-17:00", "--hours"),
+    )
+    expect run_with(input_header + pair, options) == refusal("{name} was given twice (see --help)")
+  })
+}
+
 test "no message shows a card, even if the files are mixed up" with scenarios {
   with_tool(() => {
     text = each(
