@@ -32,6 +32,8 @@ people. The only teenager was withheld. The counts go to standard error.
 | `--end COLUMN` | The same, from a column of end times. Give just one of the two. |
 | `--hours OPEN-CLOSE` | Trims the published time bands to your opening hours, such as `09:00-21:00`. |
 
+Only `--keep` and `--not-a-card` can be repeated. Any other repeat is refused, even with the same value.
+
 When the window is full, and at the end of the input, the oldest record gets the description with the
 fewest steps up the ladders that enough people in the window share. Every record there that shares it
 goes out with it. If there's no such description, the oldest is withheld.

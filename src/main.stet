@@ -250,7 +250,10 @@ fn blur(options: Options) -> Bool {
 }
 
 fn main() -> u8 {
-  options = cli.read<Options>("blur-sessions") catch e { return cli.report(e) }
+  options = cli.read<Options>("blur-sessions", reject_repeats: true) catch e {
+    return cli.report(e)
+  }
+
   is_all_readable = blur(options) catch e {
     warn(match e {
       InvalidLadders(invalid) => "{options.ladders.text()}: {invalid.message}"
