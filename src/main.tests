@@ -301,6 +301,16 @@ test "a library's own placeholder needs an ASCII letter or digit" with scenarios
   })
 }
 
+const comma_refusal =
+  "--not-a-card: can't have a comma, so repeat the option for each placeholder (see --help)"
+
+test "a list of placeholders is refused" with scenarios {
+  with_tool(() => {
+    records = sessions_at_oak(["2100417", "9999999"])
+    expect run_in_town(records, "--not-a-card 9999999,8888888") == refusal(comma_refusal)
+  })
+}
+
 const kept_card_reason = "a kept cell holds its card number"
 
 test "a record is withheld if a kept cell holds its card" with scenarios {
