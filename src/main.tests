@@ -311,6 +311,30 @@ test "a list of placeholders is refused" with scenarios {
   })
 }
 
+// Each of these begins the next placeholder on the command line.
+table Joiner      | text: Str          | is_comma: Bool {
+  option          | "' --not-a-card '" | false
+  comma           | ","                | true
+  comma_and_space | ", "               | true
+}
+
+test "placeholders are refused if any are listed with a comma, and otherwise each is nobody" (
+  first: Number,
+  others: List<(Joiner, Number)>,
+  typing: Typing,
+) with scenarios {
+  with_tool(() => {
+    more = others.map(((joiner, number)) => joiner.text + typing.of(number.digits()))
+    options = "--not-a-card '{typing.of(first.digits())}{more.join("")}'"
+    cards: List<Text> = [first.digits()] + others.map(((_, number)) => number.digits())
+    if others.any(((joiner, _)) => joiner.is_comma) {
+      expect run_in_town(sessions_at_oak(cards), options) == refusal(comma_refusal)
+    } else {
+      expect_nobody(cards, options)
+    }
+  })
+}
+
 const kept_card_reason = "a kept cell holds its card number"
 
 test "a record is withheld if a kept cell holds its card" with scenarios {
