@@ -27,7 +27,7 @@ people. The only teenager was withheld. The counts go to standard error.
 | `-k`, `--people N` | The fewest different people in a group, at least 2. Required. |
 | `-w`, `--window N` | The most records to hold, 1000 by default. |
 | `--keep COLUMN` | Another column to publish, unblurred. It can be repeated. All others are dropped. |
-| `--not-a-card TEXT` | A placeholder of your own, such as `9999999`. It needs an ASCII letter or digit, and can be repeated. |
+| `--not-a-card TEXT` | A placeholder of your own, such as `9999999`. It needs an ASCII letter or digit, and can't have a comma. Repeat the option for each one. |
 | `--minutes COLUMN` | Publishes how long sessions last, blurred, from a column of whole minutes. |
 | `--end COLUMN` | The same, from a column of end times. Give just one of the two. |
 | `--hours OPEN-CLOSE` | Trims the published time bands to your opening hours, such as `09:00-21:00`. |

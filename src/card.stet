@@ -106,7 +106,11 @@ test "a card is shown by all of its letters and digits, in a row" {
 
 // What gets typed when there's no card. Whoever it stands for may be in the same group under their
 // own card, so it can't count as a person.
-pub type Placeholder = Text where Card.parse(it) is not none, "needs an ASCII letter or digit"
+//
+// Commas are ignored in a card, so a list would pass for one long placeholder that matches nothing.
+pub type Placeholder = Text
+  where not it.has(','), "can't have a comma, so repeat the option for each placeholder",
+    Card.parse(it) is not none, "needs an ASCII letter or digit"
 
 const usual_placeholders: List<Text> = [
   "GUEST",
