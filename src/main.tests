@@ -57,6 +57,29 @@ test "a byte-order mark, CR LF, blank lines and an unended last line are read" w
   })
 }
 
+test "blank lines before the header are skipped, even after a byte-order mark" with scenarios {
+  with_tool(() => {
+    blanks = each("\n", "\u{feff}\r\n  \n", "\u{feff}\n\u{feff}\n\u{feff}")
+    expect run_with(blanks + input_header + pair) == CommandResult {
+      stdout: output_header + pair_row.repeat(2),
+      stderr: "blur-sessions: read 2, released 2, withheld 0\n",
+    }
+
+    expect run_with(blanks) == refusal("the input has no header")
+  })
+}
+
+test "blank lines before the header count in line numbers" with scenarios {
+  with_tool(() => {
+    records = "GUEST,30,2027-01-04T09:00,Central\nage,card,start,branch\n"
+    expect run_with("\n{input_header}{records}") == CommandResult {
+      exit_code: 2,
+      stdout: output_header,
+      stderr: "blur-sessions: line 3 is withheld: {placeholder_reason}\n{header_differs(4)}",
+    }
+  })
+}
+
 test "spaces around a place's name on the ladders are ignored" with scenarios {
   with_tool(() => {
     branches = `[["Elm Park ", "North"], ["Hillcrest", " North"]]`
