@@ -1046,7 +1046,7 @@ test "they match the model's with opening hours too" (
   with_tool(() => expect_model(library, visits, people, people + spare_room, timing, schedule))
 }
 
-test "they match the model's for joined exports, whatever their headers and wherever they are" (
+test "they match the model's with blank lines and later headers, wherever those are" (
   visits: List<model.Visit>,
   people: FewPeople,
   spare_room: SpareRoom,

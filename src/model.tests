@@ -139,15 +139,31 @@ pub data Library {
 // Where a later export begins. `at` wraps around the gaps before, between and after the visits.
 pub data Join { at: u8, header: Header }
 
-// The lines of the input that aren't records.
-pub data Layout { joins: List<Join> = [] }
+pub table Blank | line: Str {
+  empty         | "\n"
+  windows       | "\r\n"
+  spaces        | " \t \n"
+}
 
-type Line = header(Header) | record(number: Int, Visit)
+// What the input has besides its records and its first header. `opening` comes before that header,
+// and each of `blanks` is placed as a join is.
+pub data Layout {
+  has_mark: Bool = false,
+  opening: List<Blank> = [],
+  blanks: List<(u8, Blank)> = [],
+  joins: List<Join> = [],
+}
+
+type Line = blank(Blank) | header(Header) | record(number: Int, Visit)
 
 // Returns the lines that follow the first header.
 fn Layout.lines(self, visits: [Visit]) -> List<Line> {
   var lines = List<Line>()
   for number in 0..=visits.size {
+    for (at, blank) in @blanks {
+      if Int(at) % (visits.size + 1) == number { lines.push(:blank(blank)) }
+    }
+
     for join in @joins {
       if Int(join.at) % (visits.size + 1) == number { lines.push(:header(join.header)) }
     }
@@ -232,9 +248,12 @@ fn Library.record(self, number: Int, visit: Visit) -> Text {
 
 // Every record is in the first header's order, so one after a header that differs is readable.
 pub fn Library.input(self, visits: [Visit], layout: Layout) -> Text {
-  var text = first_names.join(",") + "\n"
+  mark = if layout.has_mark { "\u{feff}" } else { "" }
+  var text =
+    "{mark}{layout.opening.map(blank => copy blank.line).join("")}{first_names.join(",")}\n"
   for line in layout.lines(visits) {
     text.add(match line {
+      :blank(blank) => copy blank.line
       :header(header) => header.line()
       :record(number, visit) => @record(number, visit)
     })
@@ -350,7 +369,7 @@ pub fn Library.outcome(
 ) -> Outcome {
   var found = Outcome {}, held = List<Record>()
   for at, line in layout.lines(visits) {
-    line_number = at + 2
+    line_number = layout.opening.size + 2 + at
     if line is :header(header) and header.differs() {
       return Outcome { ..found, stopped_at: line_number }
     }
