@@ -48,6 +48,8 @@
   `[]`. Its bands may begin above 1440.
 - An unreadable record is reported by its line number and reason, counts as read and withheld, and
   takes no room in the window. A blank line isn't a record.
+- A byte-order mark with nothing after it is a blank line before the first header, and an unreadable
+  record after it. An input of only blank lines has no header.
 - A quoted cell can't span lines. Each line is read as a record of its own, even a line of a note that
   looks like a whole record.
 - A later header needs three different names, each as a whole cell, and is a header even if it could be

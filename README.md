@@ -48,7 +48,8 @@ so withheld. It's 2 if the options, the ladders or a header are wrong, or readin
 ## Input
 The sessions are UTF-8 CSV, from a file or standard input, with one record on each line. The header
 names the columns `card`, `age` (whole years), `start` and `branch`. A start is a local time with no
-zone, such as `2027-01-04T09:02` or `2027-01-04 09:02:30`.
+zone, such as `2027-01-04T09:02` or `2027-01-04 09:02:30`. Blank lines are skipped, even before the header,
+but they count in line numbers.
 
 Exports can be joined into one file. A later line is a header if its cells have at least three of those
 four names. If it has just the first header's names, in the same order, it's skipped. Otherwise the run

@@ -9,7 +9,7 @@ import ./card { Card, Placeholder, placeholder_cards }
 import ./group { Group, People, people_in }
 import ./hours { Hours }
 import ./ladder_file { InvalidLadders }
-import ./records { BadHeader, BadRecord, Columns, LengthSource, is_header }
+import ./records { BadHeader, BadRecord, Columns, LengthSource, is_blank_opening, is_header }
 import ./release
 import ./window { Capacity, Window }
 
@@ -95,10 +95,37 @@ spec fn sessions_in_groups() -> Int {
   })
 }
 
-// Counts the lines after the first header that aren't blank or headers.
-spec fn records_so_far() -> Int {
+// Returns the first line that isn't blank, and its number.
+fn read_header(edit input: io.Reader) -> (List<u8>, Int) {
+  claim if succeeds {
+    result.1 == io.Reader.read_line.calls.size
+      and last io.Reader.read_line returned some(latest)
+      and latest == result.0
+      and not is_blank_opening(latest)
+      and blanks_read() == result.1 - 1
+  }
+
+  var line_number = 1
+  while input.read_line() is some(line) {
+    invariant io.Reader.read_line.calls.size == line_number - 1 and blanks_read() == line_number - 1
+
+    if not is_blank_opening(line) { return (line, line_number) }
+    line_number += 1
+  }
+
+  fail BadHeader.absent
+}
+
+spec fn blanks_read() -> Int {
+  io.Reader.read_line.calls.count(
+    call => call.result is some(some(line)) and is_blank_opening(line)
+  )
+}
+
+// Counts the lines after this one that aren't blank or headers.
+spec fn records_after(line_number: Int) -> Int {
   reads = io.Reader.read_line.calls
-  reads[min(1, reads.size)..].count(
+  reads[line_number.clamp(0, reads.size)..].count(
     call => call.result is some(some(line)) and not line.trim().is_empty() and not is_header(line)
   )
 }
@@ -137,10 +164,12 @@ fn blur(options: Options) -> Bool {
   // Time bands are trimmed just if that was asked for, and to the hours that were given.
   claim before publish(_, _, hours) { hours == options.hours }
 
-  // Each line is read by the columns of the first, and keeps only those that were asked for.
+  // Each line is read by the columns of the first that isn't blank, and keeps only those that were
+  // asked for.
+  claim read_header.calls.size <= 1
   claim before Columns.from_header(names, keep, source) {
-    io.Reader.read_line.calls.size == 1
-      and last io.Reader.read_line returned some(first)
+    last read_header returned (first, number)
+      and number == io.Reader.read_line.calls.size
       and first == names
       and keep == options.keep
       and source == options.lengths()
@@ -188,7 +217,8 @@ fn blur(options: Options) -> Bool {
   claim before report_counts(read, released, withheld) {
     last io.Reader.read_line returned none
       and publish.calls.size == groups_formed()
-      and read == records_so_far()
+      and last read_header returned (_, number)
+      and read == records_after(number)
       and released == sessions_in_groups()
       and read == released + withheld
   }
@@ -201,18 +231,18 @@ fn blur(options: Options) -> Bool {
   }
 
   var input = io.reader_or_stdin(options.sessions?.path())
-  header = input.read_line() else fail BadHeader.absent
+  (header, header_number) = read_header(edit input)
   columns = Columns.from_header(header, options.keep, lengths)
   publish_header(options.keep, has_lengths)
 
   placeholders = placeholder_cards(options.not_a_card)
   var window = Window.new(ladders, options.people, options.window)
-  var line_number = 1, is_all_readable = true
+  var line_number = header_number, is_all_readable = true
   while input.read_line() is some(line) {
     invariant is_all_readable == Columns.parse never failed
-    invariant io.Reader.read_line.calls.size >= 1
+    invariant header_number <= line_number and line_number == io.Reader.read_line.calls.size
     invariant Window.add.calls.size == Columns.parse.calls.count(call => call.result is not none)
-    invariant window.read == records_so_far()
+    invariant window.read == records_after(header_number)
     invariant window.released == sessions_in_groups()
     invariant publish.calls.size == groups_formed()
     invariant every held in window.held { not held.card.is_placeholder(options.not_a_card) }
@@ -236,7 +266,7 @@ fn blur(options: Options) -> Bool {
   }
 
   while not window.is_empty() {
-    invariant window.read == records_so_far()
+    invariant window.read == records_after(header_number)
     invariant window.released == sessions_in_groups()
     invariant publish.calls.size == groups_formed()
     invariant every held in window.held { not held.card.is_placeholder(options.not_a_card) }

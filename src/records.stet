@@ -135,6 +135,14 @@ pub fn Columns.from_header(
   Columns { keys: column_keys(names), card, age, start, branch, length, kept }
 }
 
+const byte_order_mark = "\u{feff}"
+
+// Returns whether to skip a line that comes before the first header. The reader drops only the
+// first byte-order mark, and an empty export that's joined to another leaves a second.
+pub fn is_blank_opening(line: [u8]) -> Bool {
+  (line.strip_prefix(byte_order_mark) else line).trim().is_empty()
+}
+
 const required_keys: List<Text> = ["card", "age", "start", "branch"]
 
 // A header that's run into an unended last line has lost one of its names.
@@ -234,7 +242,7 @@ fn split_cells(line: [u8]) -> List<Text>? {
 fn salvage_cells(line: [u8]) -> List<Text> {
   text = line.utf8_lossy()
   split_cells(text)
-    else text.trim_prefix("\u{feff}").replace(`"`, "").split(',').map(cell => copy cell)
+    else text.trim_prefix(byte_order_mark).replace(`"`, "").split(',').map(cell => copy cell)
 }
 
 pub fn column_key(name: Str) -> Text { name.trim().lower_ascii() }
