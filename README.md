@@ -182,6 +182,9 @@ Proved about the blurring:
   trimming it would cut off a session, or the band has no open minute. Without `--hours`, nothing is trimmed.
 
 Proved about the records:
+- The first header is the first line that isn't blank.
+- Once a later line is recognized as a header that differs, nothing more is published, and no counts are
+  printed. Its line's number is the right one. A header that's recognized as the same doesn't end the run.
 - If the run finishes, each group was published once, and the counts are true: `read` is the number of
   lines after the first header that aren't blank or headers, `released` is the number of sessions in those
   groups, and `withheld` is the rest.
@@ -202,8 +205,9 @@ record has only a line number and a fixed reason, and that a card can't be print
 run time, the program can read only standard input and the two files that you name.
 
 These jobs are only tested:
-- Reading the options and the ladder file, refusing options that clash, checking that the places form a
-  tree, and accepting every valid header and ladder file.
+- Reading the options and the ladder file, refusing options that clash or are repeated, refusing a comma in
+  `--not-a-card`, checking that the places form a tree, and accepting every valid header and ladder file.
+- Recognizing a blank line or a later header, and deciding whether that header differs from the first.
 - Splitting a line into cells, deciding whether two column names match, and reading ages and times.
 - Recognizing a card that was rewritten as a number, and having all of the placeholders above on the
   program's list. The proofs count cards, so they can't tell when one visitor has two.
@@ -218,6 +222,9 @@ It isn't proved that a run finishes without a panic, and nothing checks what els
 
 The whole command, with its messages, is compared with a plain model on generated records and ladders.
 Those have bands that are weeks wide, cross midnight or don't divide a day, and are run with `--minutes`,
-with `--end` and with neither, and with `--hours` and without. test/year.py audits the release of a year's
-sessions, with lengths and without. It checks that unreadable records among them don't change it, and nor
-do other lengths in the same narrowest bands, and that `--hours` changes only its two columns.
+with `--end` and with neither, and with `--hours` and without. Blank lines and later headers are drawn among
+the records too.
+
+test/year.py audits the release of a year's sessions, with lengths and without. It checks that unreadable
+records among them don't change it, and nor do other lengths in the same narrowest bands, and that `--hours`
+changes only its two columns.

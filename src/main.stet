@@ -11,7 +11,7 @@ import ./hours { Hours }
 import ./ladder_file { InvalidLadders }
 import ./records { BadHeader, BadRecord, Columns, LengthSource, is_blank_opening, is_header }
 import ./release
-import ./window { Capacity, Window }
+import ./window { Capacity, Window, groups_formed, sessions_in_groups }
 
 // Releases computer session records in look-alike groups, and withholds those that find no company.
 data Options {
@@ -83,18 +83,6 @@ fn publish(group: Group, has_lengths: Bool, hours: Hours?) {
   })
 }
 
-spec fn groups_formed() -> Int {
-  Window.settle_oldest.calls.count(call => call.result is some(some(_)))
-}
-
-spec fn sessions_in_groups() -> Int {
-  Window.settle_oldest.calls.sum(call => if call.result is some(some(group)) {
-    group.sessions.size
-  } else {
-    0
-  })
-}
-
 // Returns the first line that isn't blank, and its number.
 fn read_header(edit input: io.Reader) -> (List<u8>, Int) {
   claim if succeeds {
@@ -128,6 +116,23 @@ spec fn records_after(line_number: Int) -> Int {
   reads[line_number.clamp(0, reads.size)..].count(
     call => call.result is some(some(line)) and not line.trim().is_empty() and not is_header(line)
   )
+}
+
+// Counts the headers after this line that don't have just the first one's names.
+spec fn differing_headers_after(line_number: Int, columns: Columns) -> Int {
+  reads = io.Reader.read_line.calls
+  reads[line_number.clamp(0, reads.size)..].count(
+    call => call.result is some(some(line))
+      and not line.trim().is_empty()
+      and is_header(line)
+      and not columns.are_named_by(line)
+  )
+}
+
+spec fn has_read_differing_header() -> Bool {
+  last read_header returned (_, number)
+    and last Columns.from_header returned columns
+    and differing_headers_after(number, columns) > 0
 }
 
 // Returns false if any record couldn't be read.
@@ -183,6 +188,17 @@ fn blur(options: Options) -> Bool {
       and every card: Card {
         placeholders.has(card) == card.is_placeholder(options.not_a_card)
       }
+  }
+
+  // Once a header has differed from the first, nothing more is published, and the run doesn't
+  // finish.
+  claim Columns.from_header.calls.size <= 1
+  claim before publish(_, _, _) { not has_read_differing_header() }
+  claim if succeeds { not has_read_differing_header() }
+
+  // A later header ends the run only if it differs, and the message has its line's number.
+  claim if fails BadHeader.differs(number) {
+    has_read_differing_header() and number == io.Reader.read_line.calls.size
   }
 
   // There's one window, with the settings that were given, and it gets every readable record.
@@ -241,6 +257,7 @@ fn blur(options: Options) -> Bool {
   while input.read_line() is some(line) {
     invariant is_all_readable == Columns.parse never failed
     invariant header_number <= line_number and line_number == io.Reader.read_line.calls.size
+    invariant differing_headers_after(header_number, columns) == 0
     invariant Window.add.calls.size == Columns.parse.calls.count(call => call.result is not none)
     invariant window.read == records_after(header_number)
     invariant window.released == sessions_in_groups()

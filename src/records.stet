@@ -109,6 +109,9 @@ pub fn Columns.from_header(
     keep.has(name) or lengths?.name == name or name is "card" | "age" | "start" | "branch"
   }
 
+  // Only a later header can differ.
+  claim never fails BadHeader.differs(_)
+
   names = split_cells(line) else fail BadHeader.not_csv
   card = find_column(names, "card")
   age = find_column(names, "age")

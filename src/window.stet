@@ -46,6 +46,18 @@ spec fn Window.settles_as(self, outcome: Group?, rest: [Session]) -> Bool {
   }
 }
 
+pub spec fn groups_formed() -> Int {
+  Window.settle_oldest.calls.count(call => call.result is some(some(_)))
+}
+
+pub spec fn sessions_in_groups() -> Int {
+  Window.settle_oldest.calls.sum(call => if call.result is some(some(group)) {
+    group.sessions.size
+  } else {
+    0
+  })
+}
+
 pub fn Window.new(take ladders: Ladders, min_people: People, capacity: Capacity) -> Window {
   claim identical(result.ladders, old ladders)
   claim result.min_people == min_people and result.capacity == capacity and result.read == 0
@@ -62,6 +74,11 @@ pub fn Window.is_empty(self) -> Bool {
 // Adds a session. If the window is full, the oldest is settled first, which may release a group.
 pub fn Window.add(edit self, take session: Session) -> Group? {
   claim @read == old @read + 1
+  claim groups_formed() == Int(result is not none)
+  claim sessions_in_groups() == @released - old @released
+  claim if result is some(group) {
+    last Window.settle_oldest returned some(formed) and formed == group
+  }
 
   // No session is settled while there's still room to wait for company.
   claim if (old @held).size < @capacity {
