@@ -226,5 +226,5 @@ with `--end` and with neither, and with `--hours` and without. Blank lines and l
 the records too.
 
 test/year.py audits the release of a year's sessions, with lengths and without. It checks that unreadable
-records among them don't change it, and nor do other lengths in the same narrowest bands, and that `--hours`
-changes only its two columns.
+records among them don't change it, and nor do a header for each month or other lengths in the same narrowest
+bands. It also checks that `--hours` changes only its two columns, and that a header that differs ends the run.

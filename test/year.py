@@ -102,6 +102,32 @@ def check_unreadable_records_change_nothing(command, release):
     assert run.stderr == "".join(f"blur-sessions: {message}\n" for message in messages)
 
 
+def check_joined_months(command, plain):
+    """`plain` is the run on the year as one export."""
+    with open("sessions.csv") as file:
+        header, *records = file.read().splitlines()
+    lines, last_month = ["\ufeff"], None
+    for record in records:
+        month = record.split(",")[2][:7]
+        if month != last_month:
+            lines.append("\ufeff" + header)
+            last_header, last_month = len(lines), month
+        lines.append(record)
+
+    run = subprocess.run(command, input="\n".join(lines), capture_output=True, encoding="utf-8", check=True)
+    assert (run.stdout, run.stderr) == (plain.stdout, plain.stderr)
+
+    # With other columns in December, what went out before it stays, and none of December follows.
+    lines[last_header - 1] = "number,age,start,branch,card"
+    run = subprocess.run(command, input="\n".join(lines), capture_output=True, encoding="utf-8")
+    assert run.returncode == 2
+    assert run.stderr == (
+        f"blur-sessions: line {last_header} is a header that differs from the first, so the run ends there\n"
+    )
+    assert plain.stdout.startswith(run.stdout)
+    assert max(row.split(",")[2] for row in run.stdout.splitlines()[1:])[:7] == "2027-11"
+
+
 def run_with_lengths(command, sessions, stays, column):
     """Each stay is in seconds, or None if the computer crashed. `column` is minutes or end."""
     lines = [f"card,age,start,branch,number,{column}"]
@@ -159,6 +185,7 @@ def main():
     sys.stderr.write(run.stderr)
     audit(sessions, run.stdout, run.stderr)
     check_unreadable_records_change_nothing(command, run.stdout)
+    check_joined_months(command, run)
     check_lengths(command, sessions)
 
     # The sessions start from 09:00 to 19:59, so the second hours leave some of them outside.
