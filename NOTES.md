@@ -34,7 +34,6 @@
   only zeros after its last point or comma, as in `2100417.0` or `2,100,000`. That holds even if the whole
   file is written that way. `12E34` is an ordinary card.
 - A last card that's cut short with the file can't be told from a real one, and counts as a person.
-  Last minutes that are cut short are likewise read as they stand.
 - A kept cell holds a card if the card's ASCII letters and digits, without leading zeros, appear in a
   row among the cell's, ignoring case. So `00A21004` is found in "lost a-21 0045". For a barcode, its
   digits are enough. Each kept cell is searched by itself, and columns that aren't kept don't matter.

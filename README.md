@@ -38,9 +38,9 @@ When the window is full, and at the end of the input, the oldest record gets the
 fewest steps up the ladders that enough people in the window share. Every record there that shares it
 goes out with it. If there's no such description, the oldest is withheld.
 
-Give the records in time order, with a window that holds about one of your widest time bands. The
-work grows with the window: 292,000 records took 2 seconds with the default, 10 with 10,000, and 10
-minutes with all of them in it. So sort a file that's out of order, and don't widen the window for it.
+Give the records in time order. A wide window is slow, so try the default first: 292,000 records took
+2 seconds with the default, 10 with 10,000, and 10 minutes with all of them in it. Sort a file that's out
+of order, and don't widen the window for it.
 
 The exit code is 0 for success, and 1 if the release is complete but some records were unreadable and
 so withheld. It's 2 if the options, the ladders or a header are wrong, or reading or writing failed.
@@ -57,7 +57,8 @@ ends there, with exit code 2 and the line's number. Groups that have gone out st
 published, and no counts are printed. A later header with fewer than three of the names isn't recognized.
 
 Export the cards as text. A record whose card was rewritten as a number, such as `2100417.0` or
-`2.10042E+13`, is reported and withheld, since its owner could otherwise count as two people.
+`2.10042E+13`, is reported and withheld, since its owner could otherwise count as two people. A long card
+that a spreadsheet rounded, as from `2100417000123456` to `2100417000123450`, counts as another person.
 
 A barcode of six or more digits, after their leading zeros, is the same card with or without its start and
 stop letters, which run from A to D. So `A21004170B` is `21004170`, as a person, as a placeholder and when
@@ -69,6 +70,9 @@ A placeholder isn't a person, so a record whose card is `GUEST`, `VISITOR`, `N/A
 
 A record with an age over 120, such as 999 for "unknown" or a year of birth, is also reported and
 withheld. The limit doesn't apply to the ladders.
+
+Any last cell that's cut short is read as it stands, even an age. So are an age of 0 and a stand-in date,
+such as `1899-12-30 00:00`. A file that's still being written may be read only in part.
 
 The ladders are JSON, as in [example/ladders.json](example/ladders.json). Each goes from narrow to
 wide, and nothing is widened past its last rung.
@@ -128,6 +132,8 @@ minute is published whole.
 ## Before you publish
 - A kept column isn't blurred. Keep a category such as the activity, and never a name or an end time.
   Even a category reveals something if everyone in a group has the same one.
+- A frequent visitor's kept cells can be worked out from their number. If six rows of a group say "legal
+  aid", anyone who knows that one visitor had six sessions learns what they did.
 - Publishing lengths blurs the other parts more, and more records are withheld, since company has to
   share the length's band too. In a simulated year, the rows that named their branch fell from 74% to 51%.
 - Keeping any other column that gives away the length or the end, such as a logout time or a charge by
