@@ -1,5 +1,11 @@
 # Notes
 
+## Open question
+Can a line whose quotes are wrong be a later header? It has no cells as CSV, but it's what joining leaves
+after a quoted last cell with no line ending, as in `…,"Lee, Ann"card,age,start,branch`. Withholding it as
+a record would let the next export's cards out, against rules 4 and 9, so for now it can. The cost is that a
+record with a stray quote, and with three of the names between its commas, ends the run too. Is that right?
+
 ## Rules that must always hold
 1. Nobody is published in a group of fewer different people than were asked for, however many
    sessions one person had. A placeholder never counts toward them, however it's spelled. A barcode of
