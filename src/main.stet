@@ -93,6 +93,8 @@ fn read_header(edit input: io.Reader) -> (List<u8>, Int) {
       and blanks_read() == result.1 - 1
   }
 
+  claim never fails BadHeader.differs(_)
+
   var line_number = 1
   while input.read_line() is some(line) {
     invariant io.Reader.read_line.calls.size == line_number - 1 and blanks_read() == line_number - 1
@@ -197,9 +199,8 @@ fn blur(options: Options) -> Bool {
   claim if succeeds { not has_read_differing_header() }
 
   // A later header ends the run only if it differs, and the message has its line's number.
-  claim if fails BadHeader.differs(number) {
-    has_read_differing_header() and number == io.Reader.read_line.calls.size
-  }
+  claim if fails BadHeader.differs(_) { has_read_differing_header() }
+  claim if fails BadHeader.differs(number) { number == io.Reader.read_line.calls.size }
 
   // There's one window, with the settings that were given, and it gets every readable record.
   claim Window.new.calls.size <= 1
