@@ -1,11 +1,5 @@
 # Notes
 
-## Open question
-Can a line whose quotes are wrong be a later header? It has no cells as CSV, but it's what joining leaves
-after a quoted last cell with no line ending, as in `…,"Lee, Ann"card,age,start,branch`. Withholding it as
-a record would let the next export's cards out, against rules 4 and 9, so for now it can. The cost is that a
-record with a stray quote, and with three of the names between its commas, ends the run too. Is that right?
-
 ## Rules that must always hold
 1. Nobody is published in a group of fewer different people than were asked for, however many
    sessions one person had. A placeholder never counts toward them, however it's spelled. A barcode of
@@ -59,7 +53,8 @@ record with a stray quote, and with three of the names between its commas, ends 
   looks like a whole record.
 - A later header needs three different names, each as a whole cell, and is a header even if it could be
   read as a record. A line that isn't UTF-8 CSV can be one too, and then it always differs. If its quotes are
-  wrong, its cells are taken to be what's between its commas, without any quotes.
+  wrong, its cells are taken to be what's between its commas, without any quotes. So a damaged record with
+  three of the names there ends the run too.
 - The records that are still in the window at a differing header aren't published, even if they have company.
 - Column names ignore ASCII case, and branch names don't. Spaces around a column name, an age, a start,
   a branch, minutes or an end are ignored, and so are those around a place's name on the ladders.
