@@ -15,7 +15,8 @@ LadderFile is Json { null_is_none = false }
 
 pub data InvalidLadders { message: Text }
 
-pub fn parse(bytes: [u8]) -> Ladders {
+// The file may leave out the ladder of lengths, unless the run `needs_lengths`.
+pub fn parse(bytes: [u8], needs_lengths: Bool = false) -> Ladders {
   // A step up only merges bands, so fewer steps never means more blurring.
   claim if succeeds {
     every at in 1..result.ages.size {
@@ -28,6 +29,7 @@ pub fn parse(bytes: [u8]) -> Ladders {
   }
 
   claim if succeeds { only_merges(result.lengths) }
+  claim if succeeds and needs_lengths { not result.lengths.is_empty() }
 
   file = json.decode_strict<LadderFile>(bytes) catch e { fail InvalidLadders { message: "{e}" } }
   Ladders {
@@ -35,8 +37,17 @@ pub fn parse(bytes: [u8]) -> Ladders {
     starts: start_ladder(file.starts),
     // A record's branch is trimmed too, so it could never match a name with spaces around it.
     branches: branch_ladders(file.branches.map(places => places.map(place => copy place.trim()))),
-    lengths: if file.lengths is some(rungs) { edge_ladder("lengths", rungs) } else { [] },
+    lengths: length_ladder(file.lengths, needs_lengths),
   }
+}
+
+fn length_ladder(rungs: List<List<Size>>?, is_needed: Bool) -> List<EdgeRung> {
+  if rungs is some(given) { return edge_ladder("lengths", given) }
+  if is_needed {
+    fail InvalidLadders { message: "lengths: there has to be a ladder to blur them on" }
+  }
+
+  []
 }
 
 fn edge_ladder(name: Str, rungs: [List<Size>]) -> List<EdgeRung> {

@@ -35,8 +35,12 @@ test "an age rung merges bands of the one before" {
     == "ages: {rung} has to merge bands of the rung before it"
 }
 
-test "the lengths may be left out" {
-  expect parse(`{"ages": [[0]], "starts": ["1h"], "branches": [["A"]]}`).lengths.is_empty()
+test "the lengths may be left out, unless they're needed" {
+  file = `{"ages": [[0]], "starts": ["1h"], "branches": [["A"]]}`
+  expect parse(file).lengths.is_empty()
+  expect parse(file, needs_lengths: true) fails InvalidLadders {
+    message: "lengths: there has to be a ladder to blur them on",
+  }
 }
 
 test "the lengths are checked just as the ages are" {

@@ -240,12 +240,9 @@ fn blur(options: Options) -> Bool {
       and read == released + withheld
   }
 
-  ladders = ladder_file.parse(io.read(options.ladders.path()))
   lengths = options.lengths()
   has_lengths = lengths is not none
-  if has_lengths and ladders.lengths.is_empty() {
-    fail InvalidLadders { message: "lengths: there has to be a ladder to blur them on" }
-  }
+  ladders = ladder_file.parse(io.read(options.ladders.path()), needs_lengths: has_lengths)
 
   var input = io.reader_or_stdin(options.sessions?.path())
   (header, header_number) = read_header(edit input)
