@@ -4,84 +4,16 @@
 // Prints the release on standard output, and the counts and any problems on standard error.
 import cli
 import io
-import system
-import ./card { Card, Placeholder, placeholder_cards }
-import ./group { Group, People, people_in }
-import ./hours { Hours }
+import ./card { Card, placeholder_cards }
+import ./group { people_in }
 import ./ladder_file { InvalidLadders }
-import ./records { BadHeader, BadRecord, Columns, LengthSource, is_blank_opening, is_header }
-import ./release
-import ./window { Capacity, Window, groups_formed, sessions_in_groups }
-
-// Releases computer session records in look-alike groups, and withholds those that find no company.
-data Options {
-  sessions: cli.FileOrDash?,  // CSV with the columns card, age, start and branch (default: stdin)
-  ladders: cli.File,  // JSON that says how ages, start times, branches and lengths widen
-  people: People,  // the fewest different people in a released group
-  window: Capacity = 1000,  // the most records to hold while looking for company
-  keep: List<Text>,  // another column to publish, which isn't blurred
-  not_a_card: List<Placeholder>,  // another placeholder like GUEST, whose records are withheld
-  minutes: Text?,  // a column of whole minutes, to publish as a blurred length
-  end: Text?,  // a column of end times, to publish as a blurred length
-  hours: Hours?,  // opening hours to trim the published time bands to, as in 09:00-21:00
-}
-  where people <= window, "--window is too small to hold --people",
-    not release.repeats_a_column(keep), "--keep would publish two columns with one name",
-    minutes is none or end is none, "--minutes and --end can't both be given",
-    (minutes is none and end is none) or not keep.any(name => release.is_length_column(name)),
-    "--keep can't name minutes_from or minutes_to when lengths are published"
-
-Options is cli.Cli {
-  sessions as "SESSIONS",
-  ladders as "-l --ladders FILE",
-  people as "-k --people N",
-  window as "-w --window N",
-  keep as "--keep COLUMN",
-  not_a_card as "--not-a-card TEXT",
-  minutes as "--minutes COLUMN",
-  end as "--end COLUMN",
-  hours as "--hours OPEN-CLOSE"
-}
-
-fn Options.lengths(self) -> LengthSource? {
-  claim (result is none) == (@minutes is none and @end is none)
-  claim if result is some(source) {
-    source.name == if source.form is :minutes { @minutes } else { @end }
-  }
-
-  if @minutes is some(name) { return LengthSource { form: :minutes, name } }
-  LengthSource { form: :end, name: try @end }
-}
+import ./options { Options }
+import ./output { publish, publish_header, report_counts, report_unreadable, warn }
+import ./records { BadHeader, BadRecord, Columns, is_blank_opening, is_header }
+import ./window { Window, groups_formed, sessions_in_groups }
 
 // Apart from the help, all that's printed is the header and the rows of groups.
 claim never uses Stdout except [publish_header, publish, cli.read, cli.report]
-
-fn warn(message: Str) { Log.line("blur-sessions: {system.unquoted_line(message)}") }
-
-// These two are all that can report on the records, and neither is given any of their text.
-fn report_unreadable(line_number: Int, problem: BadRecord) {
-  warn("line {line_number} is withheld: {problem.message}")
-}
-
-fn report_counts(read: Size, released: Size, withheld: Size) {
-  warn("read {read}, released {released}, withheld {withheld}")
-}
-
-fn publish_header(keep: [Text], has_lengths: Bool) {
-  claim if succeeds { io.printed() == release.header(keep, has_lengths).bytes }
-
-  io.write_stdout(release.header(keep, has_lengths))
-}
-
-fn publish(group: Group, has_lengths: Bool, hours: Hours?) {
-  spec shown = if hours is some(given) { group.trimmed_to(given) } else { group }
-  claim if succeeds { io.printed() == release.rows(shown, has_lengths).bytes }
-
-  io.write_stdout(match hours {
-    some(open) => release.rows(group.trimmed_to(open), has_lengths)
-    none => release.rows(group, has_lengths)
-  })
-}
 
 // Returns the first line that isn't blank, and its number.
 fn read_header(edit input: io.Reader) -> (List<u8>, Int) {
