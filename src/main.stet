@@ -5,11 +5,12 @@
 import cli
 import io
 import ./card { Card, placeholder_cards }
+import ./columns { BadHeader, Columns }
 import ./group { people_in }
 import ./ladder_file { InvalidLadders }
 import ./options { Options }
 import ./output { publish, publish_header, report_counts, report_unreadable, warn }
-import ./records { BadHeader, BadRecord, Columns, is_blank_opening, is_header }
+import ./records { BadRecord, has_same_names, is_blank_opening, is_header }
 import ./window { Window, groups_formed, sessions_in_groups }
 
 // Apart from the help, all that's printed is the header and the rows of groups.
@@ -59,7 +60,7 @@ spec fn differing_headers_after(line_number: Int, columns: Columns) -> Int {
     call => call.result is some(some(line))
       and not line.trim().is_empty()
       and is_header(line)
-      and not columns.are_named_by(line)
+      and not has_same_names(line, columns)
   )
 }
 
@@ -71,7 +72,7 @@ spec fn has_read_differing_header() -> Bool {
 
 // Returns false if any record couldn't be read.
 fn blur(options: Options) -> Bool {
-  claim if succeeds { result == Columns.parse never failed }
+  claim if succeeds { result == records.parse never failed }
   claim never uses Log except [report_unreadable, report_counts]
 
   // Nobody is published among fewer people than the command line asked for.
@@ -114,7 +115,7 @@ fn blur(options: Options) -> Bool {
       and source == options.lengths()
   }
 
-  claim before Columns.parse(_, text, ladders, placeholders) {
+  claim before records.parse(text, _, ladders, placeholders) {
     last io.Reader.read_line returned some(latest)
       and latest == text
       and last ladder_file.parse returned given
@@ -143,9 +144,9 @@ fn blur(options: Options) -> Bool {
       and capacity == options.window
   }
 
-  claim before Window.add(_, session) { last Columns.parse returned parsed and parsed == session }
+  claim before Window.add(_, session) { last records.parse returned parsed and parsed == session }
   claim if succeeds {
-    Window.add.calls.size == Columns.parse.calls.count(call => call.result is not none)
+    Window.add.calls.size == records.parse.calls.count(call => call.result is not none)
   }
 
   // No session's wait is cut short: the window is full, or the input has ended.
@@ -185,10 +186,10 @@ fn blur(options: Options) -> Bool {
   var window = Window.new(ladders, options.people, options.window)
   var line_number = header_number, is_all_readable = true
   while input.read_line() is some(line) {
-    invariant is_all_readable == Columns.parse never failed
+    invariant is_all_readable == records.parse never failed
     invariant header_number <= line_number and line_number == io.Reader.read_line.calls.size
     invariant differing_headers_after(header_number, columns) == 0
-    invariant Window.add.calls.size == Columns.parse.calls.count(call => call.result is not none)
+    invariant Window.add.calls.size == records.parse.calls.count(call => call.result is not none)
     invariant window.read == records_after(header_number)
     invariant window.released == sessions_in_groups()
     invariant publish.calls.size == groups_formed()
@@ -198,11 +199,11 @@ fn blur(options: Options) -> Bool {
     line_number += 1
     if line.trim().is_empty() { continue }
     if is_header(line) {
-      if columns.are_named_by(line) { continue }
+      if has_same_names(line, columns) { continue }
       fail BadHeader.differs(line_number)
     }
 
-    session = columns.parse(line, ladders, placeholders) catch BadRecord(problem) {
+    session = records.parse(line, columns, ladders, placeholders) catch BadRecord(problem) {
       report_unreadable(line_number, problem)
       window.withhold_unreadable()
       is_all_readable = false

@@ -1,9 +1,10 @@
 import random
 import ./card { placeholder_cards }
+import ./columns { LengthSource }
 import ./samples { sample_ladders, visit }
 
 fn parsed(line: [u8], header: Str = "card,age,start,branch") -> Session {
-  Columns.from_header(header).parse(line, sample_ladders(), placeholder_cards())
+  parse(line, Columns.from_header(header), sample_ladders(), placeholder_cards())
 }
 
 expect parsed("a1,30,0001-01-01T01:05,Harbor") == visit("a1", 30, 65, "Harbor")
@@ -36,17 +37,12 @@ test "whatever a cell holds, and wherever its column is, it stays in that column
   rng.shuffle(edit columns)
 
   header = Columns.from_header(quoted(columns.map(column => column.0)), ["use", "note"])
-  expect header.parse(
+  expect parse(
     quoted(columns.map(column => column.1)),
+    header,
     sample_ladders(),
     placeholder_cards(),
   ) == Session { ..visit("a1", 30, 65, "Harbor"), kept: ["web", note] }
-}
-
-test "a header needs each column once" {
-  expect Columns.from_header("card,age,start") fails :missing_column("branch")
-  expect Columns.from_header("card,age,start,branch,Card") fails :repeated_column("card")
-  expect Columns.from_header(`card,"age`) fails :not_csv
 }
 
 test "a later header has three different names of the four, each as a whole cell" {
@@ -77,7 +73,7 @@ test "a later header is recognized even if it isn't UTF-8 CSV, and then it diffe
     concat([`a1,30,2027-01-07T09:05,Central,"web, "card,age,start,branch,note`]),
   ]
   line = each(lines)
-  expect is_header(line) and not columns.are_named_by(line)
+  expect is_header(line) and not has_same_names(line, columns)
 }
 
 test "a record that can't be read says why" {
@@ -103,7 +99,7 @@ fn length_from(form: LengthForm, cell: Str, start: Str) -> Length? {
   source = LengthSource { form, name: "Used " }
   columns = Columns.from_header("card,age,start,branch, USED", [], source)
   line = "a1,30,{start},Central,{cell}"
-  columns.parse(line, sample_ladders(), placeholder_cards()).traits.length
+  parse(line, columns, sample_ladders(), placeholder_cards()).traits.length
 }
 
 fn length_from_minutes(cell: Str) -> Length? { length_from(:minutes, cell, "2027-01-07T09:05") }

@@ -3,8 +3,8 @@ part proofs/release
 
 import csv
 import ./calendar
+import ./columns { column_key }
 import ./group { Group }
-import ./records { column_key }
 import ./session { Band, Description, Length, Years }
 
 const description_columns: List<Text> = [
