@@ -8,9 +8,10 @@ import ./card { Card, placeholder_cards }
 import ./columns { BadHeader, Columns }
 import ./group { people_in }
 import ./ladder_file { InvalidLadders }
+import ./lines { is_blank_opening, is_differing_header, is_record }
 import ./options { Options }
 import ./output { publish, publish_header, report_counts, report_unreadable, warn }
-import ./records { BadRecord, has_same_names, is_blank_opening, is_header }
+import ./records { BadRecord }
 import ./window { Window, groups_formed, sessions_in_groups }
 
 // Apart from the help, all that's printed is the header and the rows of groups.
@@ -49,7 +50,7 @@ spec fn blanks_read() -> Int {
 spec fn records_after(line_number: Int) -> Int {
   reads = io.Reader.read_line.calls
   reads[line_number.clamp(0, reads.size)..].count(
-    call => call.result is some(some(line)) and not line.trim().is_empty() and not is_header(line)
+    call => call.result is some(some(line)) and is_record(line)
   )
 }
 
@@ -57,10 +58,7 @@ spec fn records_after(line_number: Int) -> Int {
 spec fn differing_headers_after(line_number: Int, columns: Columns) -> Int {
   reads = io.Reader.read_line.calls
   reads[line_number.clamp(0, reads.size)..].count(
-    call => call.result is some(some(line))
-      and not line.trim().is_empty()
-      and is_header(line)
-      and not has_same_names(line, columns)
+    call => call.result is some(some(line)) and is_differing_header(line, columns)
   )
 }
 
@@ -197,10 +195,10 @@ fn blur(options: Options) -> Bool {
     invariant every held in window.held { not held.shows_card() }
 
     line_number += 1
-    if line.trim().is_empty() { continue }
-    if is_header(line) {
-      if has_same_names(line, columns) { continue }
-      fail BadHeader.differs(line_number)
+    match lines.kind_of(line, columns) {
+      :blank | :repeated_header => continue
+      :differing_header => fail BadHeader.differs(line_number)
+      :record => {}
     }
 
     session = records.parse(line, columns, ladders, placeholders) catch BadRecord(problem) {

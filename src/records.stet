@@ -2,7 +2,7 @@
 // show a card number, even one that's in the wrong column.
 import ./calendar
 import ./card { Card, is_rewritten_number }
-import ./columns { Columns, LengthForm, column_keys, split_cells }
+import ./columns { Columns, LengthForm, split_cells }
 import ./ladders { Ladders }
 import ./session { Age, Length, Session, Traits, Years }
 
@@ -21,34 +21,6 @@ pub table BadRecord | message: Str {
   end_before_start  | "the end is before the start"
   too_long          | "the length is over 1440 minutes"
   card_in_kept_cell | "a kept cell holds its card number"
-}
-
-const byte_order_mark = "\u{feff}"
-
-// Returns whether to skip a line that comes before the first header. The reader drops only the
-// first byte-order mark, and an empty export that's joined to another leaves a second.
-pub fn is_blank_opening(line: [u8]) -> Bool {
-  (line.strip_prefix(byte_order_mark) else line).trim().is_empty()
-}
-
-const required_keys: List<Text> = ["card", "age", "start", "branch"]
-
-// A header that's run into an unended last line has lost one of its names.
-const min_header_names = 3
-
-// Returns whether a line after the first header is the header of another export.
-pub fn is_header(line: [u8]) -> Bool {
-  // This rules out nearly every record, without the cost of splitting it twice.
-  lowercase = line.lower_ascii()
-  if required_keys.count(key => lowercase.contains(key)) < min_header_names { return false }
-
-  keys = column_keys(salvage_cells(line))
-  required_keys.count(key => keys.has(key)) >= min_header_names
-}
-
-// Returns whether the line has just the first header's names, in the same order.
-pub fn has_same_names(line: [u8], columns: Columns) -> Bool {
-  split_cells(line) is some(names) and column_keys(names) == columns.keys
 }
 
 // Returns whether a record has this length. It's unknown only if there's no cell, or that's empty.
@@ -116,14 +88,6 @@ pub fn parse(line: [u8], columns: Columns, ladders: Ladders, placeholders: Set<C
   kept = columns.kept.map(at => cells[at])
   if kept.any(cell => card.is_shown_in(cell)) { fail BadRecord.card_in_kept_cell }
   Session { card, traits: Traits { age, start, places, length }, kept }
-}
-
-// Returns the cells of any line. One with a stray or unclosed quote is cut at every comma, since a
-// damaged header mustn't pass for an unreadable record. Those after it would be misread.
-fn salvage_cells(line: [u8]) -> List<Text> {
-  text = line.utf8_lossy()
-  split_cells(text)
-    else text.trim_prefix(byte_order_mark).replace(`"`, "").split(',').map(cell => copy cell)
 }
 
 fn parse_age(text: Str) -> Years? { Years.of(try text.parse_digits(10)) }
