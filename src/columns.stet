@@ -9,7 +9,6 @@ pub type BadHeader =
   | repeated_column(Text)
   | private_column(Text)
   | not_a_length(Text)
-  | differs(line_number: Int)
 
 pub fn BadHeader.message(self) -> Text {
   match self {
@@ -19,8 +18,6 @@ pub fn BadHeader.message(self) -> Text {
     :repeated_column(name) => "the header has more than one column named {name}"
     :private_column(name) => "the column {name} can't be kept, since it could identify a visitor"
     :not_a_length(name) => "the column {name} can't give the length, since it has another use"
-    :differs(number) =>
-      "line {number} is a header that differs from the first, so the run ends there"
   }
 }
 
@@ -87,9 +84,6 @@ pub fn Columns.from_header(
       | :not_a_length(name) {
     keep.has(name) or lengths?.name == name or name is "card" | "age" | "start" | "branch"
   }
-
-  // Only a later header can differ.
-  claim never fails BadHeader.differs(_)
 
   names = split_cells(line) else fail BadHeader.not_csv
   card = find_column(names, "card")

@@ -5,10 +5,11 @@
 import cli
 import io
 import ./card { Card, placeholder_cards }
-import ./columns { BadHeader, Columns }
+import ./columns { BadHeader }
 import ./group { people_in }
+import ./input { DifferingHeader, Input, lines_read }
 import ./ladder_file { InvalidLadders }
-import ./lines { is_blank_opening, is_differing_header, is_record }
+import ./lines { is_record }
 import ./options { Options }
 import ./output { publish, publish_header, report_counts, report_unreadable, warn }
 import ./records { BadRecord }
@@ -17,55 +18,12 @@ import ./window { Window, groups_formed, sessions_in_groups }
 // Apart from the help, all that's printed is the header and the rows of groups.
 claim never uses Stdout except [publish_header, publish, cli.read, cli.report]
 
-// Returns the first line that isn't blank, and its number.
-fn read_header(edit input: io.Reader) -> (List<u8>, Int) {
-  claim if succeeds {
-    result.1 == io.Reader.read_line.calls.size
-      and last io.Reader.read_line returned some(latest)
-      and latest == result.0
-      and not is_blank_opening(latest)
-      and blanks_read() == result.1 - 1
-  }
-
-  claim never fails BadHeader.differs(_)
-
-  var line_number = 1
-  while input.read_line() is some(line) {
-    invariant io.Reader.read_line.calls.size == line_number - 1 and blanks_read() == line_number - 1
-
-    if not is_blank_opening(line) { return (line, line_number) }
-    line_number += 1
-  }
-
-  fail BadHeader.absent
-}
-
-spec fn blanks_read() -> Int {
-  io.Reader.read_line.calls.count(
-    call => call.result is some(some(line)) and is_blank_opening(line)
-  )
-}
-
 // Counts the lines after this one that aren't blank or headers.
 spec fn records_after(line_number: Int) -> Int {
   reads = io.Reader.read_line.calls
   reads[line_number.clamp(0, reads.size)..].count(
     call => call.result is some(some(line)) and is_record(line)
   )
-}
-
-// Counts the headers after this line that don't have just the first one's names.
-spec fn differing_headers_after(line_number: Int, columns: Columns) -> Int {
-  reads = io.Reader.read_line.calls
-  reads[line_number.clamp(0, reads.size)..].count(
-    call => call.result is some(some(line)) and is_differing_header(line, columns)
-  )
-}
-
-spec fn has_read_differing_header() -> Bool {
-  last read_header returned (_, number)
-    and last Columns.from_header returned columns
-    and differing_headers_after(number, columns) > 0
 }
 
 // Returns false if any record couldn't be read.
@@ -104,14 +62,8 @@ fn blur(options: Options) -> Bool {
 
   // Each line is read by the columns of the first that isn't blank, and keeps only those that were
   // asked for.
-  claim read_header.calls.size <= 1
-  claim before Columns.from_header(names, keep, source) {
-    last read_header returned (first, number)
-      and number == io.Reader.read_line.calls.size
-      and first == names
-      and keep == options.keep
-      and source == options.lengths()
-  }
+  claim Input.open.calls.size <= 1
+  claim before Input.open(_, keep, source) { keep == options.keep and source == options.lengths() }
 
   claim before records.parse(text, _, ladders, placeholders) {
     last io.Reader.read_line returned some(latest)
@@ -125,13 +77,11 @@ fn blur(options: Options) -> Bool {
 
   // Once a header has differed from the first, nothing more is published, and the run doesn't
   // finish.
-  claim Columns.from_header.calls.size <= 1
-  claim before publish(_, _, _) { not has_read_differing_header() }
-  claim if succeeds { not has_read_differing_header() }
+  claim before publish(_, _, _) { Input.next_record never failed }
+  claim if succeeds { Input.next_record never failed }
 
-  // A later header ends the run only if it differs, and the message has its line's number.
-  claim if fails BadHeader.differs(_) { has_read_differing_header() }
-  claim if fails BadHeader.differs(number) { number == io.Reader.read_line.calls.size }
+  // The message for such a header has its line's number.
+  claim if fails DifferingHeader { line_number } { line_number == lines_read() }
 
   // There's one window, with the settings that were given, and it gets every readable record.
   claim Window.new.calls.size <= 1
@@ -165,8 +115,7 @@ fn blur(options: Options) -> Bool {
   claim before report_counts(read, released, withheld) {
     last io.Reader.read_line returned none
       and publish.calls.size == groups_formed()
-      and last read_header returned (_, number)
-      and read == records_after(number)
+      and (any Input.open returned opened { read == records_after(opened.line_number) })
       and released == sessions_in_groups()
       and read == released + withheld
   }
@@ -175,18 +124,17 @@ fn blur(options: Options) -> Bool {
   has_lengths = lengths is not none
   ladders = ladder_file.parse(io.read(options.ladders.path()), needs_lengths: has_lengths)
 
-  var input = io.reader_or_stdin(options.sessions?.path())
-  (header, header_number) = read_header(edit input)
-  columns = Columns.from_header(header, options.keep, lengths)
+  var input = Input.open(io.reader_or_stdin(options.sessions?.path()), options.keep, lengths)
+  spec header_number = input.line_number
   publish_header(options.keep, has_lengths)
 
   placeholders = placeholder_cards(options.not_a_card)
   var window = Window.new(ladders, options.people, options.window)
-  var line_number = header_number, is_all_readable = true
-  while input.read_line() is some(line) {
+  var is_all_readable = true
+  while input.next_record() is some(line) {
     invariant is_all_readable == records.parse never failed
-    invariant header_number <= line_number and line_number == io.Reader.read_line.calls.size
-    invariant differing_headers_after(header_number, columns) == 0
+    invariant header_number <= input.line_number and input.line_number == lines_read()
+    invariant Input.next_record never failed
     invariant Window.add.calls.size == records.parse.calls.count(call => call.result is not none)
     invariant window.read == records_after(header_number)
     invariant window.released == sessions_in_groups()
@@ -194,15 +142,8 @@ fn blur(options: Options) -> Bool {
     invariant every held in window.held { not held.card.is_placeholder(options.not_a_card) }
     invariant every held in window.held { not held.shows_card() }
 
-    line_number += 1
-    match lines.kind_of(line, columns) {
-      :blank | :repeated_header => continue
-      :differing_header => fail BadHeader.differs(line_number)
-      :record => {}
-    }
-
-    session = records.parse(line, columns, ladders, placeholders) catch BadRecord(problem) {
-      report_unreadable(line_number, problem)
+    session = records.parse(line, input.columns, ladders, placeholders) catch BadRecord(problem) {
+      report_unreadable(input.line_number, problem)
       window.withhold_unreadable()
       is_all_readable = false
       continue
@@ -234,6 +175,7 @@ fn main() -> u8 {
     warn(match e {
       InvalidLadders(invalid) => "{options.ladders.text()}: {invalid.message}"
       BadHeader(problem) => problem.message()
+      DifferingHeader(header) => header.message()
       io.Error(error) => "{error.unquoted()}"
     })
 
