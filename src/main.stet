@@ -45,17 +45,15 @@ fn blur(options: Options) -> Bool {
   }
 
   // The header is printed once, before any group, and takes nothing from the input.
-  claim before publish_header(keep, _) { keep == options.keep and publish never called }
+  claim before publish_header(format) { format == options.format() and publish never called }
   claim if succeeds { publish_header.calls.size == 1 }
 
   // The header and the rows have lengths just if they were asked for, which takes a ladder of them.
-  claim before publish_header(_, has_lengths) {
-    has_lengths == (options.lengths() is not none)
-      and last ladder_file.parse returned given
-      and not (has_lengths and given.lengths.is_empty())
+  claim before publish_header(format) {
+    last ladder_file.parse returned given and not (format.has_lengths and given.lengths.is_empty())
   }
 
-  claim before publish(_, has_lengths, _) { has_lengths == (options.lengths() is not none) }
+  claim before publish(_, format, _) { format == options.format() }
 
   // Time bands are trimmed just if that was asked for, and to the hours that were given.
   claim before publish(_, _, hours) { hours == options.hours }
@@ -120,13 +118,13 @@ fn blur(options: Options) -> Bool {
       and read == released + withheld
   }
 
-  lengths = options.lengths()
-  has_lengths = lengths is not none
-  ladders = ladder_file.parse(io.read(options.ladders.path()), needs_lengths: has_lengths)
+  format = options.format()
+  ladders = ladder_file.parse(io.read(options.ladders.path()), needs_lengths: format.has_lengths)
 
-  var input = Input.open(io.reader_or_stdin(options.sessions?.path()), options.keep, lengths)
+  var input =
+    Input.open(io.reader_or_stdin(options.sessions?.path()), options.keep, options.lengths())
   spec header_number = input.line_number
-  publish_header(options.keep, has_lengths)
+  publish_header(format)
 
   placeholders = placeholder_cards(options.not_a_card)
   var window = Window.new(ladders, options.people, options.window)
@@ -149,7 +147,7 @@ fn blur(options: Options) -> Bool {
       continue
     }
 
-    if window.add(session) is some(group) { publish(group, has_lengths, options.hours) }
+    if window.add(session) is some(group) { publish(group, format, options.hours) }
   }
 
   while not window.is_empty() {
@@ -159,7 +157,7 @@ fn blur(options: Options) -> Bool {
     invariant every held in window.held { not held.card.is_placeholder(options.not_a_card) }
     invariant every held in window.held { not held.shows_card() }
 
-    if window.settle_oldest() is some(group) { publish(group, has_lengths, options.hours) }
+    if window.settle_oldest() is some(group) { publish(group, format, options.hours) }
   }
 
   report_counts(window.read, window.released, window.withheld)

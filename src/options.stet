@@ -4,7 +4,7 @@ import ./card { Placeholder }
 import ./columns { LengthSource }
 import ./group { People }
 import ./hours { Hours }
-import ./release
+import ./release { Format }
 import ./window { Capacity }
 
 // Releases computer session records in look-alike groups, and withholds those that find no company.
@@ -45,4 +45,10 @@ pub fn Options.lengths(self) -> LengthSource? {
 
   if @minutes is some(name) { return LengthSource { form: :minutes, name } }
   LengthSource { form: :end, name: try @end }
+}
+
+pub fn Options.format(self) -> Format {
+  claim result.has_lengths == (@lengths() is not none) and result.keep == @keep
+
+  Format { has_lengths: @minutes is not none or @end is not none, keep: @keep }
 }

@@ -4,7 +4,7 @@ import system
 import ./group { Group }
 import ./hours { Hours }
 import ./records { BadRecord }
-import ./release
+import ./release { Format }
 
 pub fn warn(message: Str) { Log.line("blur-sessions: {system.unquoted_line(message)}") }
 
@@ -17,18 +17,18 @@ pub fn report_counts(read: Size, released: Size, withheld: Size) {
   warn("read {read}, released {released}, withheld {withheld}")
 }
 
-pub fn publish_header(keep: [Text], has_lengths: Bool) {
-  claim if succeeds { io.printed() == release.header(keep, has_lengths).bytes }
+pub fn publish_header(format: Format) {
+  claim if succeeds { io.printed() == format.header().bytes }
 
-  io.write_stdout(release.header(keep, has_lengths))
+  io.write_stdout(format.header())
 }
 
-pub fn publish(group: Group, has_lengths: Bool, hours: Hours?) {
+pub fn publish(group: Group, format: Format, hours: Hours?) {
   spec shown = if hours is some(given) { group.trimmed_to(given) } else { group }
-  claim if succeeds { io.printed() == release.rows(shown, has_lengths).bytes }
+  claim if succeeds { io.printed() == format.rows(shown).bytes }
 
   io.write_stdout(match hours {
-    some(open) => release.rows(group.trimmed_to(open), has_lengths)
-    none => release.rows(group, has_lengths)
+    some(open) => format.rows(group.trimmed_to(open))
+    none => format.rows(group)
   })
 }

@@ -21,23 +21,26 @@ pub fn repeats_a_column(keep: [Text]) -> Bool {
   Set.of(names).size < names.size
 }
 
-pub fn header(keep: [Text], has_lengths: Bool) -> Text {
-  blurred = if has_lengths { description_columns + length_columns } else { description_columns }
-  as_csv([blurred + keep])
+// The columns that a release has beyond the age, the start and the place.
+pub data Format { has_lengths: Bool, keep: List<Text> }
+
+pub fn Format.header(self) -> Text {
+  blurred = if @has_lengths { description_columns + length_columns } else { description_columns }
+  as_csv([blurred + @keep])
 }
 
-pub fn rows(group: Group, has_lengths: Bool) -> Text { as_csv(row_cells(group, has_lengths)) }
+pub fn Format.rows(self, group: Group) -> Text { as_csv(@row_cells(group)) }
 
 // Returns a row for each of the group's sessions. They're sorted, because the order in which they
 // arrived would tell more about their start times than the band does.
-fn row_cells(group: Group, has_lengths: Bool) -> List<List<Text>> {
+fn Format.row_cells(self, group: Group) -> List<List<Text>> {
   claim is_permutation(
     result,
-    group.sessions.map(session => blurred_cells(group.description, has_lengths) + session.kept),
+    group.sessions.map(session => @blurred_cells(group.description) + session.kept),
   )
   claim result.sorted((a, b) => a < b)
 
-  shared_cells = blurred_cells(group.description, has_lengths)
+  shared_cells = @blurred_cells(group.description)
   lines = group.sessions.map(session => shared_cells + session.kept)
   proof rows_can_be_sorted(lines)
   lines.sorted()
@@ -45,25 +48,25 @@ fn row_cells(group: Group, has_lengths: Bool) -> List<List<Text>> {
 
 // Whose sessions they are, their true ages, starts, branches and lengths, and the order in which
 // they came make no difference to what's published.
-pub proof fn rows_tell_nothing_more(a: Group, b: Group, has_lengths: Bool) {
+pub proof fn rows_tell_nothing_more(format: Format, a: Group, b: Group) {
   require a.description == b.description
   require is_permutation(
     a.sessions.map(session => session.kept),
     b.sessions.map(session => session.kept),
   )
 
-  claim rows(a, has_lengths) == rows(b, has_lengths)
+  claim format.rows(a) == format.rows(b)
 
-  same_kept_cells_same_rows(a, b, has_lengths)
+  same_kept_cells_same_rows(format, a, b)
 }
 
-fn blurred_cells(description: Description, has_lengths: Bool) -> List<Text> {
+fn Format.blurred_cells(self, description: Description) -> List<Text> {
   claim result
     == description_cells(description)
-      + if has_lengths { length_cells(description.lengths) } else { [] }
+      + if @has_lengths { length_cells(description.lengths) } else { [] }
 
   cells = description_cells(description)
-  if has_lengths { cells + length_cells(description.lengths) } else { cells }
+  if @has_lengths { cells + length_cells(description.lengths) } else { cells }
 }
 
 fn description_cells(description: Description) -> List<Text> {

@@ -13,24 +13,24 @@ proof fn rows_have_one_order(a: [List<Text>], b: [List<Text>]) {
   permutation_sorted(a, b, (x, y) => x < y)
 }
 
-proof fn same_kept_cells_same_rows(a: Group, b: Group, has_lengths: Bool) {
+proof fn same_kept_cells_same_rows(format: Format, a: Group, b: Group) {
   require a.description == b.description
   require is_permutation(
     a.sessions.map(session => session.kept),
     b.sessions.map(session => session.kept),
   )
-  claim row_cells(a, has_lengths) == row_cells(b, has_lengths)
+  claim format.row_cells(a) == format.row_cells(b)
 
-  shared_cells = blurred_cells(a.description, has_lengths)
+  shared_cells = format.blurred_cells(a.description)
   (kept_a, kept_b) =
     (a.sessions.map(session => session.kept), b.sessions.map(session => session.kept))
-  prove a.sessions.map(session => blurred_cells(a.description, has_lengths) + session.kept)
+  prove a.sessions.map(session => format.blurred_cells(a.description) + session.kept)
     == kept_a.map(kept => shared_cells + kept)
-  prove b.sessions.map(session => blurred_cells(b.description, has_lengths) + session.kept)
+  prove b.sessions.map(session => format.blurred_cells(b.description) + session.kept)
     == kept_b.map(kept => shared_cells + kept)
   prove is_permutation(
     kept_a.map(kept => shared_cells + kept),
     kept_b.map(kept => shared_cells + kept),
   )
-  rows_have_one_order(row_cells(a, has_lengths), row_cells(b, has_lengths))
+  rows_have_one_order(format.row_cells(a), format.row_cells(b))
 }
