@@ -6,7 +6,7 @@ import ./session { Description, Session }
 pub type Capacity = Int where it >= 2
 
 pub type Window {
-  ladders: Ladders,
+  pub readonly ladders: Ladders,
   min_people: People,
   capacity: Capacity,
   pub readonly held: List<Session> = [],  // The oldest is first.
