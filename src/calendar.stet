@@ -14,7 +14,7 @@ const days_in_400_years = 146_097
 
 // Reads a time such as 2027-01-07T09:05 or 2027-01-07 09:05:30, and returns the minute that it's
 // in.
-pub fn parse(text: Str) -> Minute? { (try parse_ms(text)) / ms_per_minute }
+pub fn parse(text: Str) -> Minute? { minute_of(try parse_ms(text)) }
 
 // Reads the same times, and returns the milliseconds since 0001-01-01T00:00.
 pub fn parse_ms(text: Str) -> Size? {
@@ -24,6 +24,8 @@ pub fn parse_ms(text: Str) -> Size? {
   days = day.day_number() - first_day
   Size.of(days * minutes_per_day * ms_per_minute + clock.ms_since_midnight())
 }
+
+pub fn minute_of(ms: Size) -> Minute { ms / ms_per_minute }
 
 // Writes a minute as 2027-01-07T09:05.
 pub fn format(minute: Size) -> Text {

@@ -77,27 +77,31 @@ pub fn parse(line: [u8], columns: Columns, ladders: Ladders, placeholders: Set<C
   if placeholders.has(card) { fail BadRecord.placeholder_card }
   years = parse_age(cells[columns.age].trim()) else fail BadRecord.bad_age
   age = Age.of(years) else fail BadRecord.impossible_age
-  start = calendar.parse(cells[columns.start].trim()) else fail BadRecord.bad_start
+  start_ms = calendar.parse_ms(cells[columns.start].trim()) else fail BadRecord.bad_start
   places = ladders.branches.get(cells[columns.branch].trim()) else fail BadRecord.unknown_branch
   length = if columns.length is some(column) {
-    parse_length(column.form, cells[column.at].trim(), cells[columns.start].trim())
+    parse_length(column.form, cells[column.at].trim(), start_ms)
   } else {
     none
   }
 
   kept = columns.kept.map(at => cells[at])
   if kept.any(cell => card.is_shown_in(cell)) { fail BadRecord.card_in_kept_cell }
-  Session { card, traits: Traits { age, start, places, length }, kept }
+  Session {
+    card,
+    traits: Traits { age, start: calendar.minute_of(start_ms), places, length },
+    kept,
+  }
 }
 
 fn parse_age(text: Str) -> Years? { Years.of(try text.parse_digits(10)) }
 
 // Returns none for an empty cell, which a computer that crashed leaves.
-fn parse_length(form: LengthForm, text: Str, start: Str) -> Length? {
+fn parse_length(form: LengthForm, text: Str, start_ms: Size) -> Length? {
   if text.is_empty() { return none }
   minutes = match form {
     :minutes => parse_minutes(text)
-    :end => minutes_between(start, text)
+    :end => minutes_between(start_ms, text)
   }
 
   some(Length.of(minutes) else fail BadRecord.too_long)
@@ -111,8 +115,7 @@ fn parse_minutes(text: Str) -> Int {
   fail BadRecord.bad_minutes
 }
 
-fn minutes_between(start: Str, end: Str) -> Int {
-  start_ms = calendar.parse_ms(start) else fail BadRecord.bad_start
+fn minutes_between(start_ms: Size, end: Str) -> Int {
   end_ms = calendar.parse_ms(end) else fail BadRecord.bad_end
   if end_ms < start_ms { fail BadRecord.end_before_start }
   (end_ms - start_ms) / calendar.ms_per_minute
