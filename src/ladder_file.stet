@@ -18,17 +18,11 @@ pub data InvalidLadders { message: Text }
 // The file may leave out the ladder of lengths, unless the run `needs_lengths`.
 pub fn parse(bytes: [u8], needs_lengths: Bool = false) -> Ladders {
   // A step up only merges bands, so fewer steps never means more blurring.
-  claim if succeeds {
-    every at in 1..result.ages.size {
-      every age in result.ages[at] { result.ages[at - 1].has(age) }
-    }
-  }
-
+  claim if succeeds { only_merges(result.ages) and only_merges(result.lengths) }
   claim if succeeds {
     every at in 1..result.starts.size { result.starts[at] % result.starts[at - 1] == 0 }
   }
 
-  claim if succeeds { only_merges(result.lengths) }
   claim if succeeds and needs_lengths { not result.lengths.is_empty() }
 
   file = json.decode_strict<LadderFile>(bytes) catch e { fail InvalidLadders { message: "{e}" } }

@@ -69,24 +69,27 @@ fn Format.blurred_cells(self, description: Description) -> List<Text> {
   if @has_lengths { cells + length_cells(description.lengths) } else { cells }
 }
 
+// Returns whether a reader finds the value from `first` to `last`. An empty `last` is no end.
+spec fn is_within_cells(value: Int, first: Str, last: Str) -> Bool {
+  first.to_int() is some(from)
+    and from <= value
+    and (last == "" or (last.to_int() is some(to) and value <= to))
+}
+
 fn description_cells(description: Description) -> List<Text> {
   claim result.size == description_columns.size and result[4] == description.place
-
-  // A reader who takes age_from and age_to as the first and last ages finds just those of the band.
   claim every age: Years {
-    description.ages.includes(age)
-      == (result[0].to_int() is some(first)
-        and first <= age
-        and (result[1] == "" or (result[1].to_int() is some(last) and age <= last)))
+    description.ages.includes(age) == is_within_cells(age, result[0], result[1])
   }
 
   claim result[2] == calendar.format(description.starts.from)
   claim if description.starts.before is some(end) { result[3] == calendar.format(end) }
 
-  (ages, starts) = (description.ages, description.starts)
+  (first_age, last_age) = first_and_last(description.ages)
+  starts = description.starts
   [
-    "{ages.from}",
-    ages.before.map(age => "{age - 1}") else "",
+    first_age,
+    last_age,
     calendar.format(starts.from),
     starts.before.map(minute => calendar.format(minute)) else "",
     description.place,
@@ -96,17 +99,19 @@ fn description_cells(description: Description) -> List<Text> {
 fn length_cells(lengths: Band?) -> List<Text> {
   claim result.size == length_columns.size
   claim if lengths is none { result[0] == "" and result[1] == "" }
-
-  // A reader who takes these as the first and last minutes finds just those of the band.
   claim every length: Length {
     (lengths is some(band) and band.includes(length))
-      == (result[0].to_int() is some(first)
-        and first <= length
-        and (result[1] == "" or (result[1].to_int() is some(last) and length <= last)))
+      == is_within_cells(length, result[0], result[1])
   }
 
   band = lengths else return ["", ""]
-  ["{band.from}", band.before.map(minutes => "{minutes - 1}") else ""]
+  (first, last) = first_and_last(band)
+  [first, last]
+}
+
+// A band with no end has an empty last number.
+fn first_and_last(band: Band) -> (Text, Text) {
+  ("{band.from}", band.before.map(end => "{end - 1}") else "")
 }
 
 // The public will open this in spreadsheets, so no cell may run as a formula.
