@@ -1,11 +1,12 @@
 // Passes the records through the window, and publishes each group as it forms.
 import io
-import ./card { Card, placeholder_cards }
+import ./card { Card }
 import ./group { people_in }
 import ./input { Input, differing_headers_read, records_read }
 import ./ladders { Ladders }
 import ./options { Options }
 import ./output { publish, report_counts, report_unreadable }
+import ./placeholders { is_placeholder, placeholder_cards }
 import ./records { BadRecord }
 import ./session { Session }
 import ./window { Window, groups_formed, sessions_in_groups }
@@ -64,7 +65,7 @@ pub fn release_all(edit input: Input, ladders: Ladders, options: Options) -> Boo
 
 spec fn are_publishable(sessions: [Session], options: Options) -> Bool {
   every session in sessions {
-    not session.card.is_placeholder(options.not_a_card) and not session.shows_card()
+    not is_placeholder(session.card, options.not_a_card) and not session.shows_card()
   }
 }
 
@@ -89,7 +90,7 @@ fn fill(edit window: Window, edit input: Input, options: Options) -> Bool {
       and latest == text
       and header == (old input).columns
       and identical(ladders, (old window).ladders)
-      and every card: Card { cards.has(card) == card.is_placeholder(options.not_a_card) }
+      and every card: Card { cards.has(card) == is_placeholder(card, options.not_a_card) }
   }
 
   // The window gets every readable record.

@@ -1,9 +1,9 @@
 // The command line. The comments on Options and its fields are what --help prints.
 import cli
-import ./card { Placeholder }
 import ./columns { LengthSource }
 import ./group { People }
 import ./hours { Hours }
+import ./placeholders { Placeholder }
 import ./release { Format }
 import ./window { Capacity }
 

@@ -1,9 +1,10 @@
 // Reads sessions from lines of CSV. No failure here holds any of the input, so that a message can't
 // show a card number, even one that's in the wrong column.
 import ./calendar
-import ./card { Card, is_rewritten_number }
+import ./card { Card }
 import ./columns { Columns, LengthForm, split_cells }
 import ./ladders { Ladders }
+import ./rewritten_cards { is_rewritten_number }
 import ./session { Age, Length, Session, Traits, Years }
 
 pub table BadRecord | message: Str {

@@ -1,6 +1,6 @@
 import random
-import ./card { placeholder_cards }
 import ./columns { LengthSource }
+import ./placeholders { placeholder_cards }
 import ./samples { sample_ladders, visit }
 
 fn parsed(line: [u8], header: Str = "card,age,start,branch") -> Session {
