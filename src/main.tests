@@ -2,15 +2,38 @@
 import random
 import server/scenarios { CommandResult, run_command, start_command, write_file }
 import ./model
+import ./test_support/fixtures {
+  adults_at_oak, header_differs, input_header, length_header, output_header, placeholder_reason,
+  refusal, report_of, town,
+}
 import ./spellings { Barcode, Number, Spelling, Typing }
 
 const example_ladders: [u8] = embed "../example/ladders.json"
 const example_sessions: [u8] = embed "../example/sessions.csv"
 
-const input_header = "card,age,start,branch\n"
-const output_header = "age_from,age_to,start_from,start_before,place\n"
 const pair = "1,30,2027-01-04T09:00,Central\n2,31,2027-01-04T09:29:59,Central\n"
 const pair_row = "25,34,2027-01-04T09:00,2027-01-04T09:30,Central\n"
+
+// Runs the command on a new machine, with `-l ladders.json` before these options. `input` is its
+// standard input, and `file` is in sessions.csv.
+pub fn run(
+  input: [u8] = [],
+  options: Str = "-k 2",
+  ladders: [u8] = town(),
+  file: [u8] = [],
+) -> CommandResult {
+  var found = CommandResult {}
+  with_files(ladders, file, () => {
+    found = run_command("-l ladders.json {options}", input: input)
+  })
+
+  found
+}
+
+fn with_files(ladders: [u8], sessions: [u8], scene: fn()) {
+  files: [(Str, [u8]); 2] = [("ladders.json", ladders), ("sessions.csv", sessions)]
+  scenarios.run(main, autostart: false, files: files, scene)
+}
 
 fn with_tool(scene: fn()) {
   scenarios.run(main, autostart: false, () => {
@@ -24,10 +47,6 @@ fn run_with(input: Str, options: Str = "-k 2") -> CommandResult {
   run_command("-l ladders.json {options}", input: input)
 }
 
-fn refusal(message: Str) -> CommandResult {
-  CommandResult { exit_code: 2, stderr: "blur-sessions: {message}\n" }
-}
-
 test "the example is released in two groups" with scenarios {
   with_tool(() => {
     seniors_row = "65,,2027-01-04T10:00,2027-01-04T11:00,Northside\n"
@@ -38,44 +57,12 @@ test "the example is released in two groups" with scenarios {
   })
 }
 
-test "a header alone is an empty release" with scenarios {
-  with_tool(() => {
-    expect run_with(input_header) == CommandResult {
-      stdout: output_header,
-      stderr: "blur-sessions: read 0, released 0, withheld 0\n",
-    }
-  })
-}
-
 test "a byte-order mark, CR LF, blank lines and an unended last line are read" with scenarios {
   with_tool(() => {
     input = "\u{feff}{input_header}\n{pair.trim()}".replace("\n", "\r\n")
     expect run_with(input, "-k 2 -") == CommandResult {
       stdout: output_header + pair_row.repeat(2),
       stderr: "blur-sessions: read 2, released 2, withheld 0\n",
-    }
-  })
-}
-
-test "blank lines before the header are skipped, even after a byte-order mark" with scenarios {
-  with_tool(() => {
-    blanks = each("\n", "\u{feff}\r\n  \n", "\u{feff}\n\u{feff}\n\u{feff}")
-    expect run_with(blanks + input_header + pair) == CommandResult {
-      stdout: output_header + pair_row.repeat(2),
-      stderr: "blur-sessions: read 2, released 2, withheld 0\n",
-    }
-
-    expect run_with(blanks) == refusal("the input has no header")
-  })
-}
-
-test "blank lines before the header count in line numbers" with scenarios {
-  with_tool(() => {
-    records = "GUEST,30,2027-01-04T09:00,Central\nage,card,start,branch\n"
-    expect run_with("\n{input_header}{records}") == CommandResult {
-      exit_code: 2,
-      stdout: output_header,
-      stderr: "blur-sessions: line 3 is withheld: {placeholder_reason}\n{header_differs(4)}",
     }
   })
 }
@@ -176,15 +163,6 @@ fn run_in_town(records: Str, options: Str = "", more_columns: Str = "") -> Comma
   )
   run_with("{input_header.trim()}{more_columns}\n{records}\n", "-k 2 {options}")
 }
-
-// Returns what's reported when these lines are unreadable for one reason.
-fn report_of(lines: [Int], reason: Str, counts: Str) -> Text {
-  messages = lines.map(line => "line {line} is withheld: {reason}") + [counts]
-  messages.map(message => "blur-sessions: {message}\n").join("")
-}
-
-const adults_at_oak = "18,64,2027-01-04T09:00,2027-01-04T10:00,Oak"
-const placeholder_reason = "the card is a placeholder"
 
 test "a visitor who also sits down as GUEST isn't their own company" with scenarios {
   with_tool(() => {
@@ -472,65 +450,6 @@ test "a band on the ladders may begin above 120" with scenarios {
   })
 }
 
-fn header_differs(line: Int) -> Text {
-  "blur-sessions: line {line} is a header that differs from the first, so the run ends there\n"
-}
-
-test "a header in another order ends the run, and those who are waiting stay unpublished"
-    with scenarios {
-  with_tool(() => {
-    records = """
-      2100417,30,2027-01-31T10:05,Oak,web
-      2100355,41,2027-01-31T10:20,Oak,games
-      2100120,70,2027-01-31T15:05,Elm,web
-      2100648,68,2027-01-31T15:10,Elm,web
-      activity,age,start,branch,card
-      web,30,2027-02-01T10:05,Oak,2100982
-      printing,30,2027-02-01T10:15,Oak,2100982
-      """
-    january = "18,64,2027-01-31T10:00,2027-01-31T11:00,Oak"
-    expect run_in_town(records, "-w 2 --keep activity", ",activity") == CommandResult {
-      exit_code: 2,
-      stdout: "{output_header.trim()},activity\n{january},games\n{january},web\n",
-      stderr: header_differs(6),
-    }
-  })
-}
-
-test "a header that's joined to an unended last line ends the run" with scenarios {
-  with_tool(() => {
-    records = """
-      2100417,30,2027-01-31T10:05,Oak,web,{each("Ann", `"Lee, Ann"`)}card,age,start,branch,name,use
-      2100982,30,2027-02-01T10:05,Oak,Bo,web
-      2100355,41,2027-02-01T10:15,Oak,Cy,web
-      """
-    expect run_in_town(records, "--keep use", ",use,name") == CommandResult {
-      exit_code: 2,
-      stdout: "{output_header.trim()},use\n",
-      stderr: header_differs(2),
-    }
-  })
-}
-
-test "the same header again is skipped, and a record with two of its names is read" with scenarios {
-  with_tool(() => {
-    records = """
-      2100417,30,2027-01-04T09:05,Oak,card,branch
-      \u{feff}Card, AGE ,"start",branch,Paid,booked\r
-      2100982,41,2027-01-04T09:15,Oak,cash,online\r
-      """
-    expect run_in_town(records, "--keep paid --keep booked", ",paid,booked") == CommandResult {
-      stdout: """
-        {output_header.trim()},paid,booked
-        {adults_at_oak},card,branch
-        {adults_at_oak},cash,online
-
-        """,
-      stderr: "blur-sessions: read 2, released 2, withheld 0\n",
-    }
-  })
-}
-
 test "nothing is printed if the options, the ladders or the header are wrong" with scenarios {
   with_tool(() => {
     expect run_with("", "-k 1") == refusal("--people must be at least 2 (see --help)")
@@ -628,8 +547,6 @@ test "a kept column has to exist, and have a name of its own" with scenarios {
     }
   })
 }
-
-const length_header = "age_from,age_to,start_from,start_before,place,minutes_from,minutes_to\n"
 
 // Runs on the town's ladders, with one for lengths too.
 fn run_with_lengths(input: Str, options: Str) -> CommandResult {
