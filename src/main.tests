@@ -1,12 +1,13 @@
 // These tests run the real main on a simulated machine.
 import random
 import server/scenarios { CommandResult, run_command, start_command, write_file }
+import ./end_to_end/placeholders { expect_nobody }
 import ./model
 import ./test_support/fixtures {
-  adults_at_oak, header_differs, input_header, length_header, output_header, placeholder_reason,
-  refusal, report_of, town,
+  adults_at_oak, header_differs, input_header, input_with_cards, length_header, output_header,
+  placeholder_reason, refusal, report_of, town,
 }
-import ./spellings { Barcode, Number, Spelling, Typing }
+import ./spellings { Number, Typing }
 
 const example_ladders: [u8] = embed "../example/ladders.json"
 const example_sessions: [u8] = embed "../example/sessions.csv"
@@ -96,65 +97,6 @@ test "an unreadable record is withheld, and reported without its cells" with sce
   })
 }
 
-test "a card that a spreadsheet rewrote isn't company for its owner" with scenarios {
-  with_tool(() => {
-    card = each("21004170012345.0", "2.10042E+13")
-    input = """
-      {input_header}21004170012345,30,2027-01-04T09:00,Central
-      {card},30,2027-01-04T09:10,Central
-      """
-    expect run_with(input) == CommandResult {
-      exit_code: 1,
-      stdout: output_header,
-      stderr: """
-        blur-sessions: line 3 is withheld: the card has decimals or an exponent, so export it as text
-        blur-sessions: read 2, released 0, withheld 2
-
-        """,
-    }
-  })
-}
-
-// Returns how many rows are published for two sessions that differ only in their cards.
-fn rows_for_cards(first: Str, second: Str) -> Int {
-  sessions = [first, second].map(card => "\"{card}\",30,2027-01-04T09:00,Central\n")
-  run_with(input_header + sessions.join("")).stdout.lines().size - 1
-}
-
-test "a visitor who's alone is never published, however their card's number is written" (
-  number: Number,
-  first: Spelling,
-  second: Spelling,
-) with scenarios {
-  with_tool(() => {
-    expect rows_for_cards(number.written(first), number.written(second)) == 0
-  })
-}
-
-test "two visitors with different numbers are company, even if only a last zero differs" (
-  number: Number,
-  other: Number,
-) with scenarios {
-  with_tool(() => {
-    (card, other_card) = (number.digits(), other.digits())
-    expect rows_for_cards(card, card + "0") == 2
-    expect rows_for_cards(card, other_card) == if card == other_card { 0 } else { 2 }
-  })
-}
-
-test "a barcode is one person with or without its letters, just if it has six digits" (
-  number: Number,
-  barcode: Barcode,
-  other: Barcode,
-) with scenarios {
-  with_tool(() => {
-    digits = number.digits()
-    expect rows_for_cards(digits, barcode.of(digits)) == if digits.size >= 6 { 0 } else { 2 }
-    expect rows_for_cards(barcode.of("{digits}00000"), other.of("{digits}00000")) == 0
-    expect rows_for_cards(barcode.of(digits), barcode.of("{digits}0")) == 2
-  })
-}
-
 // Runs on short ladders. The records follow the usual header, with any `more_columns` at its end.
 fn run_in_town(records: Str, options: Str = "", more_columns: Str = "") -> CommandResult {
   write_file(
@@ -162,135 +104,6 @@ fn run_in_town(records: Str, options: Str = "", more_columns: Str = "") -> Comma
     `{"ages": [[0, 18, 65], [0]], "starts": ["1h", "1d"], "branches": [["Oak", "City"], ["Elm", "City"]]}`,
   )
   run_with("{input_header.trim()}{more_columns}\n{records}\n", "-k 2 {options}")
-}
-
-test "a visitor who also sits down as GUEST isn't their own company" with scenarios {
-  with_tool(() => {
-    records = """
-      2100417,34,2027-01-04T09:02,Oak
-      GUEST,34,2027-01-04T09:40,Oak
-      """
-    expect run_in_town(records) == CommandResult {
-      exit_code: 1,
-      stdout: output_header,
-      stderr: report_of([3], placeholder_reason, "read 2, released 0, withheld 2"),
-    }
-  })
-}
-
-test "a placeholder matches a whole card, however it's spelled" with scenarios {
-  with_tool(() => {
-    records = """
-      2100417,34,2027-01-04T09:02,Oak
-      n/a,30,2027-01-04T09:03,Oak
-      Null,30,2027-01-04T09:04,Oak
-      000,30,2027-01-04T09:05,Oak
-      visitor,30,2027-01-04T09:06,Oak
-      NaN,30,2027-01-04T09:07,Oak
-      None,30,2027-01-04T09:08,Oak
-      0-unknown,30,2027-01-04T09:09,Oak
-      GUEST7,41,2027-01-04T09:10,Oak
-      """
-    expect run_in_town(records) == CommandResult {
-      exit_code: 1,
-      stdout: output_header + "{adults_at_oak}\n".repeat(2),
-      stderr: report_of(
-        [3, 4, 5, 6, 7, 8, 9],
-        placeholder_reason,
-        "read 9, released 2, withheld 7",
-      ),
-    }
-  })
-}
-
-test "what databases and spreadsheets write for a missing card is nobody" with scenarios {
-  with_tool(() => {
-    records = """
-      21004170,30,2027-01-04T09:02,Oak
-      \\N,30,2027-01-04T09:10,Oak
-      nil,30,2027-01-04T09:11,Oak
-      Undefined,30,2027-01-04T09:12,Oak
-      (blank),30,2027-01-04T09:13,Oak
-      #VALUE!,30,2027-01-04T09:14,Oak
-      #REF!,30,2027-01-04T09:15,Oak
-      #NAME?,30,2027-01-04T09:16,Oak
-      #NUM!,30,2027-01-04T09:17,Oak
-      #DIV/0!,30,2027-01-04T09:18,Oak
-      #ERROR!,30,2027-01-04T09:19,Oak
-      N1,70,2027-01-05T11:05,Elm
-      REF2,68,2027-01-05T11:15,Elm
-      """
-    expect run_in_town(records) == CommandResult {
-      exit_code: 1,
-      stdout: output_header + "65,,2027-01-05T11:00,2027-01-05T12:00,Elm\n".repeat(2),
-      stderr: report_of(
-        [3, 4, 5, 6, 7, 8, 9, 10, 11, 12],
-        placeholder_reason,
-        "read 13, released 2, withheld 11",
-      ),
-    }
-  })
-}
-
-// These are the ones that README.md promises.
-const promised_placeholders: List<Text> = [
-  "GUEST",
-  "VISITOR",
-  "N/A",
-  "NaN",
-  "NULL",
-  "NONE",
-  "UNKNOWN",
-  "0",
-  `\N`,
-  "NIL",
-  "undefined",
-  "(blank)",
-  "#VALUE!",
-  "#REF!",
-  "#NAME?",
-  "#NUM!",
-  "#DIV/0!",
-  "#ERROR!",
-]
-
-fn sessions_at_oak(cards: [Text]) -> Text {
-  cards.map(card => "{card},30,2027-01-04T09:02,Oak").join("\n")
-}
-
-// Runs on a visitor's session and then these cards', and expects each of those to be nobody.
-fn expect_nobody(cards: [Text], options: Str = "") {
-  records = sessions_at_oak(["visitor 1"] + cards)
-  total = cards.size + 1
-  expect run_in_town(records, options) == CommandResult {
-    exit_code: 1,
-    stdout: output_header,
-    stderr: report_of(
-      List.filled_by(cards.size, at => at + 3),
-      placeholder_reason,
-      "read {total}, released 0, withheld {total}",
-    ),
-  }
-}
-
-test "every placeholder is nobody, however it's typed" (typing: Typing) with scenarios {
-  with_tool(() => expect_nobody(promised_placeholders.map(text => typing.of(text))))
-}
-
-test "a library can add placeholders of its own" with scenarios {
-  with_tool(() => {
-    records = """
-      2100417,34,2027-01-04T09:02,Oak
-      0999-9999,30,2027-01-04T09:03,Oak
-      Staff,30,2027-01-04T09:04,Oak
-      99999990,70,2027-01-04T09:05,Oak
-      """
-    expect run_in_town(records, "--not-a-card 9999999 --not-a-card STAFF") == CommandResult {
-      exit_code: 1,
-      stdout: output_header + "0,,2027-01-04T09:00,2027-01-04T10:00,Oak\n".repeat(2),
-      stderr: report_of([3, 4], placeholder_reason, "read 4, released 2, withheld 2"),
-    }
-  })
 }
 
 test "a library's own placeholder needs an ASCII letter or digit" with scenarios {
@@ -305,35 +118,11 @@ test "a library's own placeholder needs an ASCII letter or digit" with scenarios
 const comma_refusal =
   "--not-a-card: can't have a comma, so repeat the option for each placeholder (see --help)"
 
-test "a list of placeholders is refused" with scenarios {
-  with_tool(() => {
-    records = sessions_at_oak(["2100417", "9999999"])
-    expect run_in_town(records, "--not-a-card 9999999,8888888") == refusal(comma_refusal)
-  })
-}
-
 // Each of these begins the next placeholder on the command line.
 table Joiner      | text: Str          | is_comma: Bool {
   option          | "' --not-a-card '" | false
   comma           | ","                | true
   comma_and_space | ", "               | true
-}
-
-test "placeholders are refused if any are listed with a comma, and otherwise each is nobody" (
-  first: Number,
-  others: List<(Joiner, Number)>,
-  typing: Typing,
-) with scenarios {
-  with_tool(() => {
-    more = others.map(((joiner, number)) => joiner.text + typing.of(number.digits()))
-    options = "--not-a-card '{typing.of(first.digits())}{more.join("")}'"
-    cards: List<Text> = [first.digits()] + others.map(((_, number)) => number.digits())
-    if others.any(((joiner, _)) => joiner.is_comma) {
-      expect run_in_town(sessions_at_oak(cards), options) == refusal(comma_refusal)
-    } else {
-      expect_nobody(cards, options)
-    }
-  })
 }
 
 const kept_card_reason = "a kept cell holds its card number"
@@ -363,28 +152,6 @@ test "a card is found in any kept cell, however it's spelled there" with scenari
       exit_code: 1,
       stdout: "{output_header.trim()},use,note\n",
       stderr: report_of([2], kept_card_reason, "read 2, released 0, withheld 2"),
-    }
-  })
-}
-
-test "a barcode isn't company for its own digits, if it has six of them" with scenarios {
-  with_tool(() => {
-    records = """
-      21004170,30,2027-01-04T09:02,Oak
-      A21004170B,30,2027-01-04T09:12,Oak
-      0d-0021004170-c,30,2027-01-04T09:22,Oak
-      12345,30,2027-01-05T09:02,Oak
-      A012345B,41,2027-01-05T09:12,Oak
-      123456,30,2027-01-06T09:02,Oak
-      A123456B,30,2027-01-06T09:12,Oak
-      654321,30,2027-01-07T09:02,Oak
-      A654321E,41,2027-01-07T09:12,Oak
-      """
-    expect run_in_town(records) == CommandResult {
-      stdout: output_header
-        + "18,64,2027-01-05T09:00,2027-01-05T10:00,Oak\n".repeat(2)
-        + "18,64,2027-01-07T09:00,2027-01-07T10:00,Oak\n".repeat(2),
-      stderr: "blur-sessions: read 9, released 4, withheld 5\n",
     }
   })
 }
@@ -1093,4 +860,24 @@ test "a band may be a week wide, cross midnight, or not divide a day" with scena
     expect shared_band("1d", "9999-12-31T00:00", "9999-12-31T23:59")
       == "9999-12-31T00:00,10000-01-01T00:00"
   })
+}
+
+test "a list of placeholders is refused" with scenarios {
+  expect run(input_with_cards(["2100417", "9999999"]), "-k 2 --not-a-card 9999999,8888888")
+    == refusal(comma_refusal)
+}
+
+test "placeholders are refused if any are listed with a comma, and otherwise each is nobody" (
+  first: Number,
+  others: List<(Joiner, Number)>,
+  typing: Typing,
+) with scenarios {
+  more = others.map(((joiner, number)) => joiner.text + typing.of(number.digits()))
+  options = "--not-a-card '{typing.of(first.digits())}{more.join("")}'"
+  cards: List<Text> = [first.digits()] + others.map(((_, number)) => number.digits())
+  if others.any(((joiner, _)) => joiner.is_comma) {
+    expect run(input_with_cards(cards), "-k 2 {options}") == refusal(comma_refusal)
+  } else {
+    expect_nobody(cards, options)
+  }
 }

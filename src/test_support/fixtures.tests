@@ -22,6 +22,11 @@ pub const adults_at_oak = "18,64,2027-01-04T09:00,2027-01-04T10:00,Oak"
 pub const pair = "1,30,2027-01-04T09:00,Oak\n2,31,2027-01-04T09:59:59,Oak\n"
 pub const pair_rows = "{adults_at_oak}\n{adults_at_oak}\n"
 
+// Returns an input whose sessions differ only in these cards.
+pub fn input_with_cards(cards: [Text]) -> Text {
+  input_header + cards.map(card => "{card},30,2027-01-04T09:02,Oak\n").join("")
+}
+
 pub const placeholder_reason = "the card is a placeholder"
 
 // Returns what's reported when these lines are unreadable for one reason.
