@@ -1,13 +1,11 @@
 // These tests run the real main on a simulated machine.
 import random
 import server/scenarios { CommandResult, run_command, start_command, write_file }
-import ./end_to_end/placeholders { expect_nobody }
 import ./model
 import ./test_support/fixtures {
   adults_at_oak, header_differs, input_header, input_with_cards, length_header, output_header,
-  placeholder_reason, refusal, report_of, town,
+  placeholder_reason, refusal, report_of, timed_sessions, town,
 }
-import ./spellings { Number, Typing }
 
 const example_ladders: [u8] = embed "../example/ladders.json"
 const example_sessions: [u8] = embed "../example/sessions.csv"
@@ -106,25 +104,6 @@ fn run_in_town(records: Str, options: Str = "", more_columns: Str = "") -> Comma
   run_with("{input_header.trim()}{more_columns}\n{records}\n", "-k 2 {options}")
 }
 
-test "a library's own placeholder needs an ASCII letter or digit" with scenarios {
-  with_tool(() => {
-    for texts in ["?", "''", "é", "STAFF --not-a-card ' '"] {
-      expect run_with(input_header + pair, "-k 2 --not-a-card {texts}")
-        == refusal("--not-a-card: needs an ASCII letter or digit (see --help)")
-    }
-  })
-}
-
-const comma_refusal =
-  "--not-a-card: can't have a comma, so repeat the option for each placeholder (see --help)"
-
-// Each of these begins the next placeholder on the command line.
-table Joiner      | text: Str          | is_comma: Bool {
-  option          | "' --not-a-card '" | false
-  comma           | ","                | true
-  comma_and_space | ", "               | true
-}
-
 const kept_card_reason = "a kept cell holds its card number"
 
 test "a record is withheld if a kept cell holds its card" with scenarios {
@@ -217,57 +196,6 @@ test "a band on the ladders may begin above 120" with scenarios {
   })
 }
 
-test "nothing is printed if the options, the ladders or the header are wrong" with scenarios {
-  with_tool(() => {
-    expect run_with("", "-k 1") == refusal("--people must be at least 2 (see --help)")
-    expect run_with("", "-k 3 -w 2")
-      == refusal("--window is too small to hold --people (see --help)")
-    expect run_with("", "-k 2 missing.csv") == refusal("missing.csv: no such file or folder")
-    expect run_with("") == refusal("the input has no header")
-    expect run_with(pair) == refusal("the header has no column named card")
-    expect run_with("\"{pair}") == refusal("the header isn't a line of UTF-8 CSV")
-    expect run_with("card,{input_header}")
-      == refusal("the header has more than one column named card")
-
-    write_file("ladders.json", `{"ages": [], "starts": [], "branches": []}`)
-    expect run_with(input_header) == refusal("ladders.json: ages: there has to be a rung")
-  })
-}
-
-test "an option can't be repeated, in either spelling, even with the same value" with scenarios {
-  with_tool(() => {
-    (options, name) = each(
-      ("--people 10 --people 2", "--people"),
-      ("-k 10 -k 2", "--people"),
-      ("-k2 --people=2", "--people"),
-      ("--people 2 -k 2", "--people"),
-      ("-k 2 -l ladders.json", "--ladders"),
-      ("-k 2 --ladders ladders.json", "--ladders"),
-      ("-w 1000 -k 2 --window 1000", "--window"),
-      ("-k 2 -w 5 -w 9", "--window"),
-      ("-k 2 --minutes minutes --minutes minutes", "--minutes"),
-      ("-k 2 --end end --end end", "--end"),
-      ("-k 2 --hours 09:00-12:00 --hours 13:00-17:00", "--hours"),
-    )
-    expect run_with(input_header + pair, options) == refusal("{name} was given twice (see --help)")
-  })
-}
-
-test "no message shows a card, even if the files are mixed up" with scenarios {
-  with_tool(() => {
-    text = each(
-      "2100417,30,2027-01-04T09:00,Central\n",
-      `"2100417"`,
-      `[{"card": "2100417"}]`,
-      `{"2100417": {"age": 30}}`,
-    )
-    write_file("cards", text)
-    found = run_command(each("-l cards -k 2 sessions.csv", "-l ladders.json -k 2 cards"))
-    expect found.exit_code == 2 and found.stdout == ""
-    expect not found.stderr.contains("2100417")
-  })
-}
-
 test "a run whose output is lost doesn't report it as released" with scenarios {
   with_tool(() => {
     process = start_command("-l ladders.json -k 3 sessions.csv")
@@ -295,26 +223,6 @@ test "kept columns are published, sorted within the group, and can't run as form
   })
 }
 
-test "the card and the blurred columns can't be kept" with scenarios {
-  with_tool(() => {
-    for name in ["card", "CARD", "age", "start", "branch"] {
-      expect run_with(input_header + pair, "-k 2 --keep {name}")
-        == refusal("the column {name} can't be kept, since it could identify a visitor")
-    }
-  })
-}
-
-test "a kept column has to exist, and have a name of its own" with scenarios {
-  with_tool(() => {
-    expect run_with(input_header, "-k 2 --keep use")
-      == refusal("the header has no column named use")
-    for options in ["--keep place", "--keep use --keep Use"] {
-      expect run_with(input_header, "-k 2 {options}")
-        == refusal("--keep would publish two columns with one name (see --help)")
-    }
-  })
-}
-
 // Runs on the town's ladders, with one for lengths too.
 fn run_with_lengths(input: Str, options: Str) -> CommandResult {
   write_file(
@@ -326,14 +234,6 @@ fn run_with_lengths(input: Str, options: Str) -> CommandResult {
   )
   run_with(input, "-k 2 {options}")
 }
-
-const timed_sessions = """
-  card,age,start,branch, Used ,activity
-  2100417,34,2027-01-04T09:02,Oak,14,web
-  2100982,29,2027-01-04T09:11,Oak,60,jobs
-  2100355,31,2027-01-04T09:24,Oak, 3 ,printing
-  2100120,50,2027-01-04T09:30,Oak,95,games
-  """
 
 test "a length's band is published after the place, and before the kept columns" with scenarios {
   with_tool(() => {
@@ -470,53 +370,6 @@ test "a length can be the time to an end, even past midnight" with scenarios {
   })
 }
 
-test "lengths come from minutes or from an end, and not both" with scenarios {
-  with_tool(() => {
-    expect run_with_lengths(timed_sessions, "--minutes used --end {each("used", "activity")}")
-      == refusal("--minutes and --end can't both be given (see --help)")
-  })
-}
-
-test "lengths need a ladder" with scenarios {
-  with_tool(() => {
-    option = each("--minutes", "--end")
-    expect run_in_town("2100417,34,2027-01-04T09:02,Oak,14", "{option} used", ",used")
-      == refusal("ladders.json: lengths: there has to be a ladder to blur them on")
-  })
-}
-
-test "the length needs one column to itself, which isn't kept" with scenarios {
-  with_tool(() => {
-    option = each("--minutes", "--end")
-    expect run_with_lengths(timed_sessions, "{option} time")
-      == refusal("the header has no column named time")
-    expect run_with_lengths("used,{timed_sessions}", "{option} used")
-      == refusal("the header has more than one column named used")
-    for name in ["card", "age", "start", "START", "branch"] {
-      expect run_with_lengths(timed_sessions, "{option} {name}")
-        == refusal("the column {name} can't give the length, since it has another use")
-    }
-
-    for name in ["used", "USED"] {
-      expect run_with_lengths(timed_sessions, "{option} used --keep {name}")
-        == refusal("the column {name} can't be kept, since it could identify a visitor")
-    }
-  })
-}
-
-test "minutes_from and minutes_to can be kept only if lengths aren't published" with scenarios {
-  with_tool(() => {
-    option = each("--minutes", "--end")
-    name = each("minutes_from", "Minutes_To")
-    input = "{input_header.trim()},used,{name}\n"
-    expect run_with_lengths(input, "--keep {name}").stdout == "{output_header.trim()},{name}\n"
-    expect run_with_lengths(input, "{option} {name}").stdout == length_header
-    expect run_with_lengths(input, "{option} used --keep {name}") == refusal(
-      "--keep can't name minutes_from or minutes_to when lengths are published (see --help)"
-    )
-  })
-}
-
 test "a whole day is trimmed to the hours, and a band within them stays as it is" with scenarios {
   with_tool(() => {
     records = """
@@ -642,16 +495,6 @@ test "the example's whole day is trimmed to the opening hours" with scenarios {
     expect run_command("-l ladders.json -k 7 --hours 09:00-21:00 sessions.csv") == CommandResult {
       stdout: output_header + "0,,2027-01-04T09:00,2027-01-04T21:00,Whole city\n".repeat(9),
       stderr: "blur-sessions: read 9, released 9, withheld 0\n",
-    }
-  })
-}
-
-test "wrong hours are refused, with the right form" with scenarios {
-  with_tool(() => {
-    for hours in ["09:00-09:00", "9:00-17:00", "09:00-24:30", "21:00-09:00", "-21:00", "''"] {
-      expect run_with(input_header + pair, "-k 2 --hours {hours}") == refusal(
-        "--hours must be HH:MM-HH:MM, as in 09:00-21:00, and close after opening and by 24:00 (see --help)"
-      )
     }
   })
 }
@@ -860,24 +703,4 @@ test "a band may be a week wide, cross midnight, or not divide a day" with scena
     expect shared_band("1d", "9999-12-31T00:00", "9999-12-31T23:59")
       == "9999-12-31T00:00,10000-01-01T00:00"
   })
-}
-
-test "a list of placeholders is refused" with scenarios {
-  expect run(input_with_cards(["2100417", "9999999"]), "-k 2 --not-a-card 9999999,8888888")
-    == refusal(comma_refusal)
-}
-
-test "placeholders are refused if any are listed with a comma, and otherwise each is nobody" (
-  first: Number,
-  others: List<(Joiner, Number)>,
-  typing: Typing,
-) with scenarios {
-  more = others.map(((joiner, number)) => joiner.text + typing.of(number.digits()))
-  options = "--not-a-card '{typing.of(first.digits())}{more.join("")}'"
-  cards: List<Text> = [first.digits()] + others.map(((_, number)) => number.digits())
-  if others.any(((joiner, _)) => joiner.is_comma) {
-    expect run(input_with_cards(cards), "-k 2 {options}") == refusal(comma_refusal)
-  } else {
-    expect_nobody(cards, options)
-  }
 }

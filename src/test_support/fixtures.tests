@@ -22,6 +22,14 @@ pub const adults_at_oak = "18,64,2027-01-04T09:00,2027-01-04T10:00,Oak"
 pub const pair = "1,30,2027-01-04T09:00,Oak\n2,31,2027-01-04T09:59:59,Oak\n"
 pub const pair_rows = "{adults_at_oak}\n{adults_at_oak}\n"
 
+pub const timed_sessions = """
+  card,age,start,branch, Used ,activity
+  2100417,34,2027-01-04T09:02,Oak,14,web
+  2100982,29,2027-01-04T09:11,Oak,60,jobs
+  2100355,31,2027-01-04T09:24,Oak, 3 ,printing
+  2100120,50,2027-01-04T09:30,Oak,95,games
+  """
+
 // Returns an input whose sessions differ only in these cards.
 pub fn input_with_cards(cards: [Text]) -> Text {
   input_header + cards.map(card => "{card},30,2027-01-04T09:02,Oak\n").join("")
