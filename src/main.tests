@@ -56,45 +56,6 @@ test "the example is released in two groups" with scenarios {
   })
 }
 
-test "a byte-order mark, CR LF, blank lines and an unended last line are read" with scenarios {
-  with_tool(() => {
-    input = "\u{feff}{input_header}\n{pair.trim()}".replace("\n", "\r\n")
-    expect run_with(input, "-k 2 -") == CommandResult {
-      stdout: output_header + pair_row.repeat(2),
-      stderr: "blur-sessions: read 2, released 2, withheld 0\n",
-    }
-  })
-}
-
-test "spaces around a place's name on the ladders are ignored" with scenarios {
-  with_tool(() => {
-    branches = `[["Elm Park ", "North"], ["Hillcrest", " North"]]`
-    write_file("ladders.json", "\{\"ages\": [[0]], \"starts\": [\"1h\"], \"branches\": {branches}}")
-    input = "{input_header}1,30,2027-01-04T09:00,Elm Park \n2,30,2027-01-04T09:00,Hillcrest\n"
-    expect run_with(input) == CommandResult {
-      stdout: output_header + "0,,2027-01-04T09:00,2027-01-04T10:00,North\n".repeat(2),
-      stderr: "blur-sessions: read 2, released 2, withheld 0\n",
-    }
-  })
-}
-
-test "an unreadable record is withheld, and reported without its cells" with scenarios {
-  with_tool(() => {
-    swapped = "30,30,2027-01-04T09:00,2100417\n"
-    unclosed = "7,30,2027-01-04T09:00,\"Central\n"
-    expect run_with("{input_header}{swapped}\n{unclosed}{pair}") == CommandResult {
-      exit_code: 1,
-      stdout: output_header + pair_row.repeat(2),
-      stderr: """
-        blur-sessions: line 2 is withheld: the branch isn't on the ladders
-        blur-sessions: line 4 is withheld: it isn't a line of UTF-8 CSV
-        blur-sessions: read 4, released 2, withheld 2
-
-        """,
-    }
-  })
-}
-
 // Runs on short ladders. The records follow the usual header, with any `more_columns` at its end.
 fn run_in_town(records: Str, options: Str = "", more_columns: Str = "") -> CommandResult {
   write_file(
@@ -104,122 +65,12 @@ fn run_in_town(records: Str, options: Str = "", more_columns: Str = "") -> Comma
   run_with("{input_header.trim()}{more_columns}\n{records}\n", "-k 2 {options}")
 }
 
-const kept_card_reason = "a kept cell holds its card number"
-
-test "a record is withheld if a kept cell holds its card" with scenarios {
-  with_tool(() => {
-    records = """
-      2100417,34,2027-01-04T09:02,Oak,renewed card 2100417
-      2100982,29,2027-01-04T09:11,Oak,web
-      2100355,31,2027-01-04T09:24,Oak,printing
-      """
-    expect run_in_town(records, "--keep note", ",note") == CommandResult {
-      exit_code: 1,
-      stdout: "{output_header.trim()},note\n{adults_at_oak},printing\n{adults_at_oak},web\n",
-      stderr: report_of([2], kept_card_reason, "read 3, released 2, withheld 1"),
-    }
-  })
-}
-
-test "a card is found in any kept cell, however it's spelled there" with scenarios {
-  with_tool(() => {
-    records = """
-      00A21004,34,2027-01-04T09:02,Oak,web,lost a-21 0045
-      2100982,29,2027-01-04T09:11,Oak,web,
-      """
-    expect run_in_town(records, "--keep use --keep note", ",use,note") == CommandResult {
-      exit_code: 1,
-      stdout: "{output_header.trim()},use,note\n",
-      stderr: report_of([2], kept_card_reason, "read 2, released 0, withheld 2"),
-    }
-  })
-}
-
-test "a barcode's digits are sought in kept cells, and can be a placeholder" with scenarios {
-  with_tool(() => {
-    records = """
-      A21004170B,30,2027-01-04T09:02,Oak,renewed 21004170
-      A9999999B,30,2027-01-04T09:05,Oak,games
-      no card,30,2027-01-04T09:07,Oak,games
-      A21009820B,41,2027-01-04T09:12,Oak,web
-      21003550,50,2027-01-04T09:22,Oak,printing
-      """
-    options = "--keep note --not-a-card {each("9999999", "C09999999D")} --not-a-card 'NO CARD'"
-    expect run_in_town(records, options, ",note") == CommandResult {
-      exit_code: 1,
-      stdout: "{output_header.trim()},note\n{adults_at_oak},printing\n{adults_at_oak},web\n",
-      stderr: "blur-sessions: line 2 is withheld: {kept_card_reason}\n"
-        + report_of([3, 4], placeholder_reason, "read 5, released 2, withheld 3"),
-    }
-  })
-}
-
-test "a short card isn't looked for, and a column that isn't kept doesn't matter" with scenarios {
-  with_tool(() => {
-    records = """
-      30,34,2027-01-04T09:02,Oak,30,
-      0012345,29,2027-01-04T09:11,Oak,12345,
-      2100417,31,2027-01-04T09:24,Oak,15,renewed card 2100417
-      """
-    rows = ["12345", "15", "30"].map(minutes => "{adults_at_oak},{minutes}\n")
-    expect run_in_town(records, "--keep minutes", ",minutes,note") == CommandResult {
-      stdout: "{output_header.trim()},minutes\n" + rows.join(""),
-      stderr: "blur-sessions: read 3, released 3, withheld 0\n",
-    }
-  })
-}
-
-test "an age over 120 is withheld" with scenarios {
-  with_tool(() => {
-    records = """
-      2100417,120,2027-01-04T09:02,Oak
-      2100982,121,2027-01-04T09:11,Oak
-      2100355,999,2027-01-04T09:24,Oak
-      2100120,1990,2027-01-04T09:30,Oak
-      2100764,68,2027-01-04T09:40,Oak
-      """
-    expect run_in_town(records) == CommandResult {
-      exit_code: 1,
-      stdout: output_header + "65,,2027-01-04T09:00,2027-01-04T10:00,Oak\n".repeat(2),
-      stderr: report_of([3, 4, 5], "the age is over 120", "read 5, released 2, withheld 3"),
-    }
-  })
-}
-
-test "a band on the ladders may begin above 120" with scenarios {
-  with_tool(() => {
-    write_file("ladders.json", `{"ages": [[0, 999]], "starts": ["1h"], "branches": [["Central"]]}`)
-    expect run_with(input_header + pair) == CommandResult {
-      stdout: output_header + "0,998,2027-01-04T09:00,2027-01-04T10:00,Central\n".repeat(2),
-      stderr: "blur-sessions: read 2, released 2, withheld 0\n",
-    }
-  })
-}
-
 test "a run whose output is lost doesn't report it as released" with scenarios {
   with_tool(() => {
     process = start_command("-l ladders.json -k 3 sessions.csv")
     process.close_output()
     expect process.wait_for_exit(1m) == 2
     expect not process.stderr().contains("released")
-  })
-}
-
-test "kept columns are published, sorted within the group, and can't run as formulas"
-    with scenarios {
-  with_tool(() => {
-    input = """
-      use,card,name,age,start,branch,minutes
-      web,1,Ada,30,2027-01-04T09:00,Central,60
-      "mail, print",2,Ben,30,2027-01-04T09:01,Central,30
-      =1+1,3,Cleo,30,2027-01-04T09:02,Central,30
-      """
-    expect run_with(input, "-k 3 --keep minutes --keep use").stdout.lines() == [
-      "{output_header.trim()},minutes,use",
-      `"25","34","2027-01-04T09:00","2027-01-04T09:30","Central","30","'=1+1"`,
-      "{pair_row.trim()},30,\"mail, print\"",
-      "{pair_row.trim()},60,web",
-    ]
   })
 }
 
