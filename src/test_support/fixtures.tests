@@ -50,3 +50,6 @@ pub fn header_differs(line: Int) -> Text {
 pub fn refusal(message: Str) -> CommandResult {
   CommandResult { exit_code: 2, stderr: "blur-sessions: {message}\n" }
 }
+
+// How many more records a drawn window holds than a group needs people.
+pub type SpareRoom = Int where 0 <= it <= 12
