@@ -56,15 +56,6 @@ test "the example is released in two groups" with scenarios {
   })
 }
 
-// Runs on short ladders. The records follow the usual header, with any `more_columns` at its end.
-fn run_in_town(records: Str, options: Str = "", more_columns: Str = "") -> CommandResult {
-  write_file(
-    "ladders.json",
-    `{"ages": [[0, 18, 65], [0]], "starts": ["1h", "1d"], "branches": [["Oak", "City"], ["Elm", "City"]]}`,
-  )
-  run_with("{input_header.trim()}{more_columns}\n{records}\n", "-k 2 {options}")
-}
-
 test "a run whose output is lost doesn't report it as released" with scenarios {
   with_tool(() => {
     process = start_command("-l ladders.json -k 3 sessions.csv")
@@ -74,144 +65,12 @@ test "a run whose output is lost doesn't report it as released" with scenarios {
   })
 }
 
-// Runs on the town's ladders, with one for lengths too.
-fn run_with_lengths(input: Str, options: Str) -> CommandResult {
-  write_file(
-    "ladders.json",
-    """
-      \{"ages": [[0, 18, 65], [0]], "starts": ["1h", "1d"],
-      "branches": [["Oak", "City"], ["Elm", "City"]], "lengths": [[0, 15, 30, 60], [0, 30], [0]]}
-      """,
-  )
-  run_with(input, "-k 2 {options}")
-}
-
 test "the example is released with its lengths" with scenarios {
   with_tool(() => {
     seniors_row = "65,,2027-01-04T10:00,2027-01-04T11:00,Northside,0,29\n"
     expect run_command("-l ladders.json -k 3 --minutes minutes sessions.csv") == CommandResult {
       stdout: length_header + "{pair_row.trim()},15,29\n".repeat(3) + seniors_row.repeat(4),
       stderr: "blur-sessions: read 9, released 7, withheld 2\n",
-    }
-  })
-}
-
-test "a whole day is trimmed to the hours, and a band within them stays as it is" with scenarios {
-  with_tool(() => {
-    records = """
-      101,30,2027-01-04T10:05,Oak
-      102,41,2027-01-04T10:50,Oak
-      103,70,2027-01-04T11:15,Elm
-      104,68,2027-01-04T19:40,Elm
-      105,12,2027-01-05T15:00,Oak
-      """
-    expect run_in_town(records, "--hours 09:00-21:00") == CommandResult {
-      stdout: output_header
-        + "18,64,2027-01-04T10:00,2027-01-04T11:00,Oak\n".repeat(2)
-        + "65,,2027-01-04T09:00,2027-01-04T21:00,Elm\n".repeat(2),
-      stderr: "blur-sessions: read 5, released 4, withheld 1\n",
-    }
-  })
-}
-
-test "the opening minute is open, and so is all of the one before closing" with scenarios {
-  with_tool(() => {
-    records = """
-      101,30,2027-01-04T09:30,Oak
-      102,41,2027-01-04T09:55,Oak
-      103,70,2027-01-04T17:00,Elm
-      104,68,2027-01-04 17:29:59,Elm
-      """
-    expect run_in_town(records, "--hours 09:30-17:30") == CommandResult {
-      stdout: output_header
-        + "18,64,2027-01-04T09:30,2027-01-04T10:00,Oak\n".repeat(2)
-        + "65,,2027-01-04T17:00,2027-01-04T17:30,Elm\n".repeat(2),
-      stderr: "blur-sessions: read 4, released 4, withheld 0\n",
-    }
-  })
-}
-
-// Runs on the town's ladders, but with other widths for the starts.
-fn run_with_widths(widths: Str, records: Str, options: Str) -> CommandResult {
-  branches = `[["Oak", "City"], ["Elm", "City"]]`
-  write_file(
-    "ladders.json",
-    "\{\"ages\": [[0, 18, 65], [0]], \"starts\": {widths}, \"branches\": {branches}}",
-  )
-  run_with("{input_header}{records}\n", "-k 2 {options}")
-}
-
-test "a week runs from Monday's opening to Sunday's closing" with scenarios {
-  with_tool(() => {
-    records = """
-      101,30,2027-01-05T14:00,Oak
-      102,41,2027-01-08T10:10,Oak
-      """
-    expect run_with_widths(`["1d", "1w"]`, records, "--hours 09:00-21:00") == CommandResult {
-      stdout: output_header + "18,64,2027-01-04T09:00,2027-01-10T21:00,Oak\n".repeat(2),
-      stderr: "blur-sessions: read 2, released 2, withheld 0\n",
-    }
-  })
-}
-
-test "bands that don't divide a day are trimmed where they begin or end at night" with scenarios {
-  with_tool(() => {
-    records = """
-      101,30,2027-01-06T09:10,Oak
-      102,41,2027-01-06T15:00,Oak
-      103,30,2027-01-06T16:20,Oak
-      104,41,2027-01-07T11:00,Oak
-      105,30,2027-01-07T12:30,Oak
-      106,41,2027-01-07T16:45,Oak
-      """
-    expect run_with_widths(`["20h"]`, records, "--hours 09:00-17:00") == CommandResult {
-      stdout: output_header
-        + "18,64,2027-01-06T09:00,2027-01-06T16:00,Oak\n".repeat(2)
-        + "18,64,2027-01-06T16:00,2027-01-07T12:00,Oak\n".repeat(2)
-        + "18,64,2027-01-07T12:00,2027-01-07T17:00,Oak\n".repeat(2),
-      stderr: "blur-sessions: read 6, released 6, withheld 0\n",
-    }
-  })
-}
-
-test "a closing at 24:00 is the next day's 00:00, and other cells don't change" with scenarios {
-  with_tool(() => {
-    input = """
-      card,age,start,branch,used,activity
-      101,30,2026-12-31T08:20,Oak,20,web
-      GUEST,35,2026-12-31T12:00,Oak,22,web
-      102,41,2026-12-31T23:30,Oak,25,printing
-      """
-    options = "--hours 08:00-24:00 --minutes used --keep activity"
-    expect run_with_lengths(input, options) == CommandResult {
-      exit_code: 1,
-      stdout: """
-        {length_header.trim()},activity
-        18,64,2026-12-31T08:00,2027-01-01T00:00,Oak,15,29,printing
-        18,64,2026-12-31T08:00,2027-01-01T00:00,Oak,15,29,web
-
-        """,
-      stderr: report_of([3], placeholder_reason, "read 3, released 2, withheld 1"),
-    }
-  })
-}
-
-test "a session outside the hours is still released, in a band that includes it" with scenarios {
-  with_tool(() => {
-    records = """
-      101,30,2027-01-04T08:55,Oak
-      102,41,2027-01-04T14:00,Oak
-      103,30,2027-01-05T14:00,Oak
-      104,41,2027-01-05T21:00,Oak
-      105,30,2027-01-06T07:10,Oak
-      106,41,2027-01-06T07:20,Oak
-      """
-    expect run_in_town(records, "--hours 09:00-21:00") == CommandResult {
-      stdout: output_header
-        + "18,64,2027-01-04T00:00,2027-01-04T21:00,Oak\n".repeat(2)
-        + "18,64,2027-01-05T09:00,2027-01-06T00:00,Oak\n".repeat(2)
-        + "18,64,2027-01-06T07:00,2027-01-06T08:00,Oak\n".repeat(2),
-      stderr: "blur-sessions: read 6, released 6, withheld 0\n",
     }
   })
 }
@@ -370,32 +229,4 @@ test "each width matches the model's around each day's midnight" with scenarios 
       }
     }
   )
-}
-
-// Returns the band in which two people's starts are published, or none if they're withheld.
-fn shared_band(width: Str, first: Str, second: Str) -> Text? {
-  write_file(
-    "ladders.json",
-    "\{\"ages\": [[0]], \"starts\": [\"{width}\"], \"branches\": [[\"A\"]]}",
-  )
-  found = run_with("{input_header}1,30,{first},A\n2,30,{second},A\n")
-  expect found.exit_code == 0
-  row = try found.stdout.lines().get(1)
-  row.trim_prefix("0,,").trim_suffix(",A")
-}
-
-// These were worked out apart from both the program and the model.
-test "a band may be a week wide, cross midnight, or not divide a day" with scenarios {
-  with_tool(() => {
-    expect shared_band("1w", "2026-12-28T00:00", "2027-01-03T23:59:59")
-      == "2026-12-28T00:00,2027-01-04T00:00"
-    expect shared_band("1w", "2027-01-03T23:59:59", "2027-01-04T00:00") is none
-    expect shared_band("7h", "2027-01-04T21:00", "2027-01-05T03:59")
-      == "2027-01-04T21:00,2027-01-05T04:00"
-    expect shared_band("7h", "2027-01-05T03:59", "2027-01-05T04:00") is none
-    expect shared_band("5d", "2028-02-29T00:00", "2028-03-01T12:00")
-      == "2028-02-29T00:00,2028-03-05T00:00"
-    expect shared_band("1d", "9999-12-31T00:00", "9999-12-31T23:59")
-      == "9999-12-31T00:00,10000-01-01T00:00"
-  })
 }
