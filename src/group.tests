@@ -1,5 +1,5 @@
 import ./calendar
-import ./samples { visit }
+import ./test_support/samples { visit }
 import ./session { Band }
 
 fn adults_at_central() -> Description {

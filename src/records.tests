@@ -1,7 +1,7 @@
 import random
 import ./columns { LengthSource }
 import ./placeholders { placeholder_cards }
-import ./samples { sample_ladders, visit }
+import ./test_support/samples { sample_ladders, visit }
 
 fn parsed(line: [u8], header: Str = "card,age,start,branch") -> Session {
   parse(line, Columns.from_header(header), sample_ladders(), placeholder_cards())

@@ -1,4 +1,4 @@
-import ./samples { sample_ladders, visit }
+import ./test_support/samples { sample_ladders, visit }
 import ./session { Band }
 
 fn window_of(sessions: [Session], min_people: People = 2, capacity: Capacity = 10) -> Window {

@@ -3,7 +3,7 @@ import random
 import server/scenarios { CommandResult }
 import ../main { run }
 import ../test_support/fixtures { SpareRoom, header_differs, length_header, output_header }
-import ../model
+import ../test_support/model
 
 with scenarios
 

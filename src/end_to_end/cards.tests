@@ -2,7 +2,7 @@
 import server/scenarios { CommandResult }
 import ../main { run }
 import ../test_support/fixtures { input_header, output_header }
-import ../spellings { Barcode, Number, Spelling }
+import ../test_support/card_spellings { Barcode, Number, Spelling }
 
 with scenarios
 

@@ -4,7 +4,7 @@ import ../main { run }
 import ../test_support/fixtures {
   adults_at_oak, input_with_cards, output_header, placeholder_reason, report_of,
 }
-import ../spellings { Typing }
+import ../test_support/card_spellings { Typing }
 
 with scenarios
 

@@ -14,18 +14,18 @@ pub table Remnant | text: Str {
   stray_quote     | `71,18,2027-01-04T09:00,A,,,5" disk`
 }
 
-pub table Style | before: Str | is_upper: Bool | after: Str {
-  plain         | ""          | false          | ""
-  shouted       | ""          | true           | ""
-  padded        | " "         | false          | "\t"
-  quoted        | `"`         | false          | `"`
-  all_three     | `" `        | true           | ` "`
+pub table NameStyle | before: Str | is_upper: Bool | after: Str {
+  plain             | ""          | false          | ""
+  shouted           | ""          | true           | ""
+  padded            | " "         | false          | "\t"
+  quoted            | `"`         | false          | `"`
+  all_three         | `" `        | true           | ` "`
 }
 
 pub type Difference = changed(Change) | run_into(Remnant)
 
 // With no `difference`, it has just the first header's names.
-pub data Header { difference: Difference?, style: Style, has_mark: Bool }
+pub data Header { difference: Difference?, style: NameStyle, has_mark: Bool }
 
 fn Header.names(self) -> List<Text> {
   var names = first_names

@@ -7,12 +7,12 @@ type Decimals = Int where 1 <= it <= 15
 // Round numbers are where a zero of the card's own looks like a decimal.
 pub data Number { leading: Leading, zeros: Zeros }
 
-pub table Style | thousands: Str | point: Str {
-  plain         | ""             | "."
-  english       | ","            | "."
-  german        | "."            | ","
-  french        | " "            | ","
-  swiss         | "'"            | "."
+pub table NumberStyle | thousands: Str | point: Str {
+  plain               | ""             | "."
+  english             | ","            | "."
+  german              | "."            | ","
+  french              | " "            | ","
+  swiss               | "'"            | "."
 }
 
 pub table Exponent | prefix: Str | width: Size {
@@ -23,9 +23,9 @@ pub table Exponent | prefix: Str | width: Size {
 
 pub type Spelling =
   | padded(Zeros)
-  | grouped(Style)
-  | fixed(Style, Decimals)
-  | scientific(Style, Decimals, Exponent)
+  | grouped(NumberStyle)
+  | fixed(NumberStyle, Decimals)
+  | scientific(NumberStyle, Decimals, Exponent)
   | one_digit_scientific
 
 pub fn Number.digits(self) -> Text { "{@leading}" + "0".repeat(@zeros) }
@@ -45,7 +45,7 @@ pub fn Number.written(self, spelling: Spelling) -> Text {
   }
 }
 
-fn in_thousands(digits: Str, style: Style) -> Text {
+fn in_thousands(digits: Str, style: NumberStyle) -> Text {
   if digits.size <= 3 { return digits }
   at = digits.size - 3
   in_thousands(digits[..at], style) + style.thousands + digits[at..]

@@ -1,7 +1,7 @@
 // A slow, plain version of the whole filter, which calls none of the program's code. Each value has
 // its ladder worked out as the text that's published, and visits look alike if that text is equal.
 import time
-import ./headers { Header, first_names }
+import ./later_headers { Header, first_names }
 
 // There are few values, so that visits often share them, and they're at the edges of their bands.
 pub table Visitor | card: Str   | person: Int {

@@ -1,7 +1,7 @@
 // Sessions and ladders for the tests of other modules.
-import ./card { Card }
-import ./ladders { Ladders }
-import ./session { Age, Length, Session, Traits }
+import ../card { Card }
+import ../ladders { Ladders }
+import ../session { Age, Length, Session, Traits }
 
 pub fn sample_ladders() -> Ladders {
   var ladders = Ladders {
