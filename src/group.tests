@@ -1,6 +1,6 @@
 import ./calendar
-import ./test_support/samples { visit }
 import ./session { Band }
+import ./test_support/samples { visit }
 
 fn adults_at_central() -> Description {
   Description {

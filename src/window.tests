@@ -1,5 +1,5 @@
-import ./test_support/samples { sample_ladders, visit }
 import ./session { Band }
+import ./test_support/samples { sample_ladders, visit }
 
 fn window_of(sessions: [Session], min_people: People = 2, capacity: Capacity = 10) -> Window {
   var window = Window.new(sample_ladders(), min_people, capacity)

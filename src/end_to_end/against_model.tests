@@ -4,33 +4,29 @@ import server/scenarios { CommandResult }
 import ../main { run }
 import ../test_support/fixtures { SpareRoom, header_differs, length_header, output_header }
 import ../test_support/model
+import ../test_support/trial_files
+import ../test_support/trials {
+  Age, Branch, Day, Flaw, LadderPlan, Layout, Offset, Schedule, Start, StartTimes, Stay, Timing,
+  Trial, Visit, Visitor, Width,
+}
 
 with scenarios
 
 type FewPeople = Int where 2 <= it <= 4
 
-fn expect_model(
-  library: model.Library,
-  visits: [model.Visit],
-  people: Int,
-  window: Int,
-  timing: model.Timing = :ignored,
-  schedule: model.Schedule = :not_given,
-  layout: model.Layout = model.Layout {},
-) {
-  expected = library.outcome(visits, people, window, timing, schedule, layout)
+fn expect_model(trial: Trial) {
+  expected = model.outcome_of(trial)
   unreadable = expected.problems
-  counts = "read {visits.size}, released {expected.rows.size}, withheld {expected.withheld + unreadable.size}"
-
-  options =
-    "-k {people} -w {window} --keep number --not-a-card STAFF {timing.option} {schedule.option}"
-  header = if timing is :ignored { output_header } else { length_header }
+  withheld = expected.withheld + unreadable.size
+  counts = "read {trial.visits.size}, released {expected.rows.size}, withheld {withheld}"
+  header = if trial.timing is :ignored { output_header } else { length_header }
   (exit_code, ending) = match expected.stopped_at {
     some(line) => (u8(2), header_differs(line))
     none => (u8(if unreadable.is_empty() { 0 } else { 1 }), "blur-sessions: {counts}\n")
   }
 
-  expect run(library.input(visits, layout), options, library.ladder_file()) == CommandResult {
+  ladders = trial_files.ladder_file(trial.ladders)
+  expect run(trial_files.input(trial), trial_files.options(trial), ladders) == CommandResult {
     exit_code,
     stdout: "{header.trim()},number\n" + expected.rows.map(row => "{row}\n").join(""),
     stderr: unreadable.map(message => "blur-sessions: {message}\n").join("") + ending,
@@ -38,108 +34,107 @@ fn expect_model(
 }
 
 test "the release and the counts match a plain model's" (
-  visits: List<model.Visit>,
+  visits: List<Visit>,
   people: FewPeople,
   spare_room: SpareRoom,
 ) {
-  expect_model(model.Library {}, visits, people, people + spare_room)
+  expect_model(Trial { visits, people, window: people + spare_room })
 }
 
 test "a run matches the model on any ladders, and over several days" (
-  library: model.Library,
-  visits: List<model.Visit>,
+  ladders: LadderPlan,
+  times: StartTimes,
+  flaw: Flaw,
+  visits: List<Visit>,
   people: FewPeople,
   spare_room: SpareRoom,
 ) {
-  expect_model(library, visits, people, people + spare_room)
+  expect_model(Trial { visits, people, window: people + spare_room, ladders, times, flaw })
 }
 
 // Drawn cases might miss one of these, or release nothing in it.
 test "each width matches the model's around each day's midnight" {
-  visits: List<model.Visit> = [
-    model.Visit { visitor: :ann, age: :adult, start: :first, branch: :a },
-    model.Visit { visitor: :bob, age: :adult, start: :second, branch: :a },
-    model.Visit { visitor: :cy, age: :adult, start: :third, branch: :a },
-    model.Visit { visitor: :di, age: :adult, start: :third, branch: :a },
+  visits: List<Visit> = [
+    Visit { visitor: :ann, age: :adult, start: :first, branch: :a },
+    Visit { visitor: :bob, age: :adult, start: :second, branch: :a },
+    Visit { visitor: :cy, age: :adult, start: :third, branch: :a },
+    Visit { visitor: :di, age: :adult, start: :third, branch: :a },
   ]
-  for day in model.Day.all {
-    for width in model.Width.all {
-      library = model.Library {
-        day,
-        width,
-        factors: [:seven],
-        offsets: [:night_before, :midnight, :seventh_night],
-      }
-
-      expect_model(library, visits, 2, 4)
+  for day in Day.all {
+    for width in Width.all {
+      ladders = LadderPlan { width, factors: [:seven] }
+      times = StartTimes { day, offsets: [:night_before, :midnight, :seventh_night] }
+      expect_model(Trial { visits, people: 2, window: 4, ladders, times })
     }
   }
 }
 
 test "a run with lengths matches the model" (
-  library: model.Library,
-  visits: List<model.Visit>,
+  ladders: LadderPlan,
+  times: StartTimes,
+  flaw: Flaw,
+  visits: List<Visit>,
   people: FewPeople,
   spare_room: SpareRoom,
 ) {
-  for timing in [model.Timing.minutes, model.Timing.end] {
-    expect_model(model.Library {}, visits, people, people + spare_room, timing)
-    expect_model(library, visits, people, people + spare_room, timing)
+  for timing in [Timing.minutes, Timing.end] {
+    trial = Trial { visits, people, window: people + spare_room, timing }
+    expect_model(trial)
+    expect_model(Trial { ..trial, ladders, times, flaw })
   }
 }
 
 // Drawn cases are short, and seldom have a tie between the length and another ladder.
 test "a long run with lengths matches the model's" {
-  var rng = random.new(1), visits = List<model.Visit>()
+  var rng = random.new(1), visits = List<Visit>()
   for _ in 0..300 {
-    visits.push(model.Visit {
-      visitor: model.Visitor.all[rng.below(model.Visitor.all.size)],
-      age: model.Age.all[rng.below(model.Age.all.size)],
-      start: model.Start.all[rng.below(model.Start.all.size)],
-      branch: model.Branch.all[rng.below(model.Branch.all.size)],
-      stay: model.Stay.all[rng.below(model.Stay.all.size)],
+    visits.push(Visit {
+      visitor: Visitor.all[rng.below(Visitor.all.size)],
+      age: Age.all[rng.below(Age.all.size)],
+      start: Start.all[rng.below(Start.all.size)],
+      branch: Branch.all[rng.below(Branch.all.size)],
+      stay: Stay.all[rng.below(Stay.all.size)],
     })
   }
 
-  expect_model(model.Library {}, visits, 2, 10, each(model.Timing.all))
+  expect_model(Trial { visits, people: 2, window: 10, timing: each(Timing.all) })
 }
 
 test "a run with opening hours matches the model" (
-  library: model.Library,
-  visits: List<model.Visit>,
+  ladders: LadderPlan,
+  times: StartTimes,
+  flaw: Flaw,
+  visits: List<Visit>,
   people: FewPeople,
   spare_room: SpareRoom,
-  timing: model.Timing,
-  schedule: model.Schedule,
+  timing: Timing,
+  schedule: Schedule,
 ) {
-  expect_model(library, visits, people, people + spare_room, timing, schedule)
+  window = people + spare_room
+  expect_model(Trial { visits, people, window, ladders, times, flaw, timing, schedule })
 }
 
 // Drawn cases seldom have a group with a start right at an opening or a closing.
 test "each width is trimmed as in the model, for starts inside and outside the hours" {
-  visits: List<model.Visit> = [
-    model.Visit { visitor: :ann, age: :adult, start: :first, branch: :a },
-    model.Visit { visitor: :bob, age: :adult, start: :second, branch: :a },
+  visits: List<Visit> = [
+    Visit { visitor: :ann, age: :adult, start: :first, branch: :a },
+    Visit { visitor: :bob, age: :adult, start: :second, branch: :a },
   ]
-  schedule = each(model.Schedule.all)
-  for width in model.Width.all {
-    for offset in model.Offset.all {
-      library = model.Library {
-        width,
-        factors: [:twenty_four],
-        offsets: [:almost_ten, offset, offset],
-      }
-
-      expect_model(library, visits, 2, 2, schedule: schedule)
+  schedule = each(Schedule.all)
+  for width in Width.all {
+    for offset in Offset.all {
+      ladders = LadderPlan { width, factors: [:twenty_four] }
+      times = StartTimes { offsets: [:almost_ten, offset, offset] }
+      expect_model(Trial { visits, people: 2, window: 2, ladders, times, schedule })
     }
   }
 }
 
 test "a run matches the model with blank lines and later headers, wherever those are" (
-  visits: List<model.Visit>,
+  visits: List<Visit>,
   people: FewPeople,
   spare_room: SpareRoom,
-  layout: model.Layout,
+  layout: Layout,
 ) {
-  expect_model(model.Library {}, visits, people, people + spare_room, layout: layout)
+  expect_model(Trial { visits, people, window: people + spare_room, layout })
 }

@@ -1,8 +1,8 @@
 // When two cards are one person, and when they're two.
 import server/scenarios { CommandResult }
 import ../main { run }
-import ../test_support/fixtures { input_header, output_header }
 import ../test_support/card_spellings { Barcode, Number, Spelling }
+import ../test_support/fixtures { input_header, output_header }
 
 with scenarios
 

@@ -1,10 +1,10 @@
 // A placeholder is nobody, whether it's on the program's list or the library's own.
 import server/scenarios { CommandResult }
 import ../main { run }
+import ../test_support/card_spellings { Typing }
 import ../test_support/fixtures {
   adults_at_oak, input_with_cards, output_header, placeholder_reason, report_of,
 }
-import ../test_support/card_spellings { Typing }
 
 with scenarios
 

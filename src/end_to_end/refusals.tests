@@ -2,10 +2,10 @@
 // columns that the first header has to have.
 import server/scenarios
 import ../main { run }
+import ../test_support/card_spellings { Number, Typing }
 import ../test_support/fixtures {
   input_header, input_with_cards, length_header, output_header, pair, refusal, timed_sessions, town,
 }
-import ../test_support/card_spellings { Number, Typing }
 import ./placeholders { expect_nobody }
 
 with scenarios
