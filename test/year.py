@@ -3,8 +3,10 @@
 import collections
 import csv
 import datetime
+import itertools
 import json
 import os
+import pathlib
 import random
 import subprocess
 import sys
@@ -16,6 +18,10 @@ LADDERS = {
     "branches": [[f"Branch {n}", f"District {n // 4}", "City"] for n in range(12)],
     "lengths": [[0, 15, 30, 60], [0, 30], [0]],
 }
+HEADER = "card,age,start,branch,number"
+
+# `places` is the branch's ladder, and `number` shows which sessions were released.
+Session = collections.namedtuple("Session", "card age places start number")
 
 
 def make_sessions():
@@ -28,27 +34,29 @@ def make_sessions():
         opening = datetime.datetime(2027, 1, 1, 9) + datetime.timedelta(days=day)
         for second in sorted(rng.randrange(11 * 3600) for _ in range(SESSIONS_A_DAY)):
             start = opening + datetime.timedelta(seconds=second)
-            sessions.append((*rng.choice(visitors), start.isoformat()))
+            sessions.append(Session(*rng.choice(visitors), start.isoformat(), len(sessions)))
     return sessions
 
 
-def unreadable_records(card, age, start, branch):
-    """Returns look-alikes of a session that mustn't be published, each with its reason."""
-    return [
-        (f"Guest,{age},{start},{branch},0", "the card is a placeholder"),
-        (f"999-9999,{age},{start},{branch},0", "the card is a placeholder"),
-        (f"2100417,{age},{start},{branch},card 210 0417", "a kept cell holds its card number"),
-        (f"{card},999,{start},{branch},0", "the age is over 120"),
-    ]
+def record(session):
+    return f"{session.card},{session.age},{session.start},{session.places[0]},{session.number}"
 
 
-def write_inputs(sessions):
-    with open("ladders.json", "w") as file:
-        json.dump(LADDERS, file)
-    with open("sessions.csv", "w") as file:
-        file.write("card,age,start,branch,number\n")
-        for number, (card, age, places, start) in enumerate(sessions):
-            file.write(f"{card},{age},{start},{places[0]},{number}\n")
+def export(sessions):
+    return [HEADER, *map(record, sessions)]
+
+
+def run(lines, *options, exit_code=0, from_file=False):
+    """Gives the program these lines, on standard input or in a file, and checks its exit code."""
+    pathlib.Path("ladders.json").write_text(json.dumps(LADDERS))
+    command = [os.environ["PROGRAM"], "-l", "ladders.json", "-k", str(PEOPLE), "--keep", "number", *options]
+    text = "\n".join(lines)
+    if from_file:
+        pathlib.Path("sessions.csv").write_text(text + "\n", encoding="utf-8")
+        command, text = command + ["sessions.csv"], ""
+    done = subprocess.run(command, input=text, capture_output=True, encoding="utf-8")
+    assert done.returncode == exit_code, done.stderr[-1000:]
+    return done
 
 
 def audit_length(minutes_from, minutes_to, stay):
@@ -58,8 +66,8 @@ def audit_length(minutes_from, minutes_to, stay):
         assert int(minutes_from) <= stay // 60 and (minutes_to == "" or stay // 60 <= int(minutes_to))
 
 
-def audit(sessions, release, summary, stays=None):
-    header, *rows = csv.reader(release.splitlines())
+def audit(sessions, done, stays=None):
+    header, *rows = csv.reader(done.stdout.splitlines())
     length_columns = ["minutes_from", "minutes_to"] if stays else []
     assert header == ["age_from", "age_to", "start_from", "start_before", "place", *length_columns, "number"]
 
@@ -67,7 +75,7 @@ def audit(sessions, release, summary, stays=None):
     for row in rows:
         age_from, age_to, start_from, start_before, place, *length_cells, number = row
         assert len(row) == len(header), row
-        card, age, places, start = sessions[int(number)]
+        card, age, places, start, _ = sessions[int(number)]
         assert int(age_from) <= age and (age_to == "" or age <= int(age_to)), row
         assert start_from + ":00" <= start < start_before + ":00", row
         assert place in places, row
@@ -78,95 +86,92 @@ def audit(sessions, release, summary, stays=None):
     assert min(map(len, cards.values())) >= PEOPLE
     assert len({row[-1] for row in rows}) == len(rows), "a session was released twice"
     withheld = len(sessions) - len(rows)
-    assert summary == f"blur-sessions: read {len(sessions)}, released {len(rows)}, withheld {withheld}\n"
+    assert done.stderr == f"blur-sessions: read {len(sessions)}, released {len(rows)}, withheld {withheld}\n"
     assert withheld < len(sessions) / 100, "nearly everyone here has company"
 
 
-def check_unreadable_records_change_nothing(command, release):
-    with open("sessions.csv") as file:
-        header, *records = file.read().splitlines()
-    lines, messages = [header], []
-    for number, record in enumerate(records):
-        lines.append(record)
-        if number % 100 == 0:
-            for line, reason in unreadable_records(*record.split(",")[:4]):
+def unreadable_records(session):
+    """Returns look-alikes of a session that mustn't be published, each with its reason."""
+    changes = [
+        (dict(card="Guest"), "the card is a placeholder"),
+        (dict(card="999-9999"), "the card is a placeholder"),
+        (dict(card="2100417", number="card 210 0417"), "a kept cell holds its card number"),
+        (dict(age=999), "the age is over 120"),
+    ]
+    return [(record(session._replace(**change)), reason) for change, reason in changes]
+
+
+def check_unreadable_records_change_nothing(sessions, plain):
+    lines, messages = [HEADER], []
+    for session in sessions:
+        lines.append(record(session))
+        if session.number % 100 == 0:
+            for line, reason in unreadable_records(session):
                 lines.append(line)
                 messages.append(f"line {len(lines)} is withheld: {reason}")
 
-    read, released = len(lines) - 1, len(release.splitlines()) - 1
+    read, released = len(lines) - 1, len(plain.stdout.splitlines()) - 1
     messages.append(f"read {read}, released {released}, withheld {read - released}")
-    command = command + ["--not-a-card", "9999999"]
-    run = subprocess.run(command, input="\n".join(lines), capture_output=True, text=True)
-    assert run.returncode == 1
-    assert run.stdout == release
-    assert run.stderr == "".join(f"blur-sessions: {message}\n" for message in messages)
+    done = run(lines, "--not-a-card", "9999999", exit_code=1)
+    assert done.stdout == plain.stdout
+    assert done.stderr == "".join(f"blur-sessions: {message}\n" for message in messages)
 
 
-def check_joined_months(command, plain):
-    """`plain` is the run on the year as one export."""
-    with open("sessions.csv") as file:
-        header, *records = file.read().splitlines()
-    lines, last_month = ["\ufeff"], None
-    for record in records:
-        month = record.split(",")[2][:7]
-        if month != last_month:
-            lines.append("\ufeff" + header)
-            last_header, last_month = len(lines), month
-        lines.append(record)
+def check_joined_months(sessions, plain):
+    lines = ["\ufeff"]
+    for _, month in itertools.groupby(sessions, lambda session: session.start[:7]):
+        last_header = len(lines) + 1
+        lines += ["\ufeff" + HEADER, *map(record, month)]
 
-    run = subprocess.run(command, input="\n".join(lines), capture_output=True, encoding="utf-8", check=True)
-    assert (run.stdout, run.stderr) == (plain.stdout, plain.stderr)
+    done = run(lines)
+    assert (done.stdout, done.stderr) == (plain.stdout, plain.stderr)
 
     # With other columns in December, what went out before it stays, and none of December follows.
     lines[last_header - 1] = "number,age,start,branch,card"
-    run = subprocess.run(command, input="\n".join(lines), capture_output=True, encoding="utf-8")
-    assert run.returncode == 2
-    assert run.stderr == (
+    done = run(lines, exit_code=2)
+    assert done.stderr == (
         f"blur-sessions: line {last_header} is a header that differs from the first, so the run ends there\n"
     )
-    assert plain.stdout.startswith(run.stdout)
-    assert max(row.split(",")[2] for row in run.stdout.splitlines()[1:])[:7] == "2027-11"
+    assert plain.stdout.startswith(done.stdout)
+    assert max(row.split(",")[2] for row in done.stdout.splitlines()[1:])[:7] == "2027-11"
 
 
-def run_with_lengths(command, sessions, stays, column):
+def length_cell(session, stay, column):
+    if stay is None:
+        return ""
+    if column == "minutes":
+        return stay // 60
+    return (datetime.datetime.fromisoformat(session.start) + datetime.timedelta(seconds=stay)).isoformat()
+
+
+def export_with_lengths(sessions, stays, column):
     """Each stay is in seconds, or None if the computer crashed. `column` is minutes or end."""
-    lines = [f"card,age,start,branch,number,{column}"]
-    for number, ((card, age, places, start), stay) in enumerate(zip(sessions, stays)):
-        if stay is None:
-            cell = ""
-        elif column == "minutes":
-            cell = stay // 60
-        else:
-            cell = (datetime.datetime.fromisoformat(start) + datetime.timedelta(seconds=stay)).isoformat()
-        lines.append(f"{card},{age},{start},{places[0]},{number},{cell}")
-
-    command = command + [f"--{column}", column]
-    return subprocess.run(command, input="\n".join(lines), capture_output=True, text=True, check=True)
+    cells = [column, *(length_cell(session, stay, column) for session, stay in zip(sessions, stays))]
+    return [f"{line},{cell}" for line, cell in zip(export(sessions), cells)]
 
 
-def check_lengths(command, sessions):
+def check_lengths(sessions):
     rng = random.Random(2)
     edges = [60 * minutes for minutes in LADDERS["lengths"][0] + [1441]]
     bands = [None if rng.random() < 0.1 else rng.choice(list(zip(edges, edges[1:]))) for _ in sessions]
     stays, other_stays = ([band and rng.randrange(*band) for band in bands] for _ in range(2))
 
-    run = run_with_lengths(command, sessions, stays, "minutes")
-    sys.stderr.write(run.stderr)
-    audit(sessions, run.stdout, run.stderr, stays)
+    done = run(export_with_lengths(sessions, stays, "minutes"), "--minutes", "minutes")
+    sys.stderr.write(done.stderr)
+    audit(sessions, done, stays)
 
     # Other lengths in the same narrowest bands give the same release, even as end times.
-    other = run_with_lengths(command, sessions, other_stays, "end")
-    assert (other.stdout, other.stderr) == (run.stdout, run.stderr)
+    other = run(export_with_lengths(sessions, other_stays, "end"), "--end", "end")
+    assert (other.stdout, other.stderr) == (done.stdout, done.stderr)
 
 
-def check_hours(command, sessions, plain, opening, closing):
-    """`plain` is the run without --hours. Returns how many rows have a time outside the hours."""
-    command = command + ["--hours", f"{opening}-{closing}", "sessions.csv"]
-    run = subprocess.run(command, capture_output=True, text=True, check=True)
-    audit(sessions, run.stdout, run.stderr)
-    assert run.stderr == plain.stderr
+def check_hours(sessions, plain, opening, closing):
+    """Returns how many rows have a time outside the hours."""
+    done = run(export(sessions), "--hours", f"{opening}-{closing}", from_file=True)
+    audit(sessions, done)
+    assert done.stderr == plain.stderr
 
-    rows, plain_rows = (list(csv.reader(each.stdout.splitlines()))[1:] for each in (run, plain))
+    rows, plain_rows = (list(csv.reader(each.stdout.splitlines()))[1:] for each in (done, plain))
     assert [row[:2] + row[4:] for row in rows] == [row[:2] + row[4:] for row in plain_rows]
 
     # Each end is the ladder's or the hours', so none gives away a session's own minute.
@@ -179,18 +184,19 @@ def check_hours(command, sessions, plain, opening, closing):
 
 def main():
     sessions = make_sessions()
-    write_inputs(sessions)
-    command = [os.environ["PROGRAM"], "-l", "ladders.json", "-k", str(PEOPLE), "--keep", "number"]
-    run = subprocess.run(command + ["sessions.csv"], capture_output=True, text=True, check=True)
-    sys.stderr.write(run.stderr)
-    audit(sessions, run.stdout, run.stderr)
-    check_unreadable_records_change_nothing(command, run.stdout)
-    check_joined_months(command, run)
-    check_lengths(command, sessions)
+
+    # The checks compare their runs with this one, on the year as one export with no more options.
+    plain = run(export(sessions), from_file=True)
+    sys.stderr.write(plain.stderr)
+    audit(sessions, plain)
+
+    check_unreadable_records_change_nothing(sessions, plain)
+    check_joined_months(sessions, plain)
+    check_lengths(sessions)
 
     # The sessions start from 09:00 to 19:59, so the second hours leave some of them outside.
-    assert check_hours(command, sessions, run, "09:00", "20:00") == 0
-    assert check_hours(command, sessions, run, "09:10", "19:50") > 0
+    assert check_hours(sessions, plain, "09:00", "20:00") == 0
+    assert check_hours(sessions, plain, "09:10", "19:50") > 0
 
 
 main()
