@@ -23,3 +23,7 @@ code=0
 "$PROGRAM" --ladders ladders.json --people 2 sessions.csv > /dev/full 2> err || code=$?
 test "$code" = 2
 echo 'blur-sessions: standard output: the disk is full' | diff - err
+
+# Messages that can't be written are lost, and the run still succeeds.
+"$PROGRAM" --ladders ladders.json --people 2 sessions.csv > out 2> /dev/full
+diff expected out

@@ -2,7 +2,7 @@
 import server/scenarios { CommandResult }
 import ../main { run }
 import ../test_support/card_spellings { Barcode, Number, Spelling }
-import ../test_support/fixtures { input_header, output_header }
+import ../test_support/fixtures { input_header, output_header, report_of }
 
 with scenarios
 
@@ -26,6 +26,24 @@ test "a card that a spreadsheet rewrote isn't company for its owner" {
       blur-sessions: read 2, released 0, withheld 2
 
       """,
+  }
+}
+
+test "a card with a dash is the same person, and one like 12E34 isn't taken for a number" {
+  file = """
+    card,age,start,branch
+    2100417,34,2027-01-04T09:02,Oak
+    210-0417,34,2027-01-04T09:30,Oak
+    2100417.0,34,2027-01-04T09:35,Oak
+    2.10042E+13,34,2027-01-04T09:36,Oak
+    12E34,41,2027-01-04T09:40,Oak
+    2100982,29,2027-01-04T16:00,Oak
+    """
+  reason = "the card has decimals or an exponent, so export it as text"
+  expect run(options: "-k 3 sessions.csv", file: file) == CommandResult {
+    exit_code: 1,
+    stdout: output_header + "18,64,2027-01-04T00:00,2027-01-05T00:00,Oak\n".repeat(4),
+    stderr: report_of([4, 5], reason, "read 6, released 4, withheld 2"),
   }
 }
 

@@ -85,3 +85,18 @@ test "a header that's joined to an unended last line ends the run" {
     stderr: header_differs(2),
   }
 }
+
+test "a line whose quotes are wrong can be a header, and the record before it stays unpublished" {
+  input = """
+    card,age,start,branch,use,name
+    2100417,30,2027-01-31T10:05,Oak,web,Bo
+    2100355,41,2027-01-31T10:20,Oak,web,"Lee, Ann"card,age,start,branch,name,use
+    2100982,30,2027-02-01T10:05,Oak,Cy,web
+    2100120,41,2027-02-01T10:15,Oak,Di,web
+    """
+  expect run(input, "-k 2 --keep use") == CommandResult {
+    exit_code: 2,
+    stdout: "{output_header.trim()},use\n",
+    stderr: header_differs(3),
+  }
+}

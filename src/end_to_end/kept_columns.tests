@@ -22,6 +22,25 @@ test "kept columns are published, sorted within the group, and can't run as form
   ]
 }
 
+test "kept columns come in the options' order, and the rows are sorted by each in turn" {
+  input = """
+    use,branch,name,start,age,card,room
+    web,Oak,Ada,2027-01-04T09:00,30,101,B
+    "mail, print",Oak,Ben,2027-01-04T09:01,30,102,A
+    =1+1,Oak,Cleo,2027-01-04T09:02,30,103,A
+    """
+  expect run(input, "-k 3 --keep room --keep use") == CommandResult {
+    stdout: """
+      {output_header.trim()},room,use
+      "18","64","2027-01-04T09:00","2027-01-04T10:00","Oak","A","'=1+1"
+      {adults_at_oak},A,"mail, print"
+      {adults_at_oak},B,web
+
+      """,
+    stderr: "blur-sessions: read 3, released 3, withheld 0\n",
+  }
+}
+
 test "a record is withheld if a kept cell holds its card" {
   input = """
     card,age,start,branch,note

@@ -3,7 +3,7 @@ import server/scenarios { CommandResult }
 import ../main { run }
 import ../test_support/card_spellings { Typing }
 import ../test_support/fixtures {
-  adults_at_oak, input_with_cards, output_header, placeholder_reason, report_of,
+  adults_at_oak, input_with_cards, output_header, pair_rows, placeholder_reason, report_of,
 }
 
 with scenarios
@@ -121,5 +121,28 @@ test "a library can add placeholders of its own" {
     exit_code: 1,
     stdout: output_header + "0,,2027-01-04T09:00,2027-01-04T10:00,Oak\n".repeat(2),
     stderr: report_of([3, 4], placeholder_reason, "read 4, released 2, withheld 2"),
+  }
+}
+
+test "a value with a semicolon or a space is one placeholder, even among damaged lines" {
+  input = """
+    \u{feff}
+    card,age,start,branch,note
+    101,30,2027-01-04T09:05,Oak,
+    \u{feff}
+    103,30,2027-01-04T09:07,Oak,"asked,card,age
+    101102,30,2027-01-04T09:08,Oak,
+    102,41,2027-01-04T09:10,Oak,
+    """
+  expect run(input, "-k 2 --not-a-card {each("'101;102'", "'101 102'")}") == CommandResult {
+    exit_code: 1,
+    stdout: output_header + pair_rows,
+    stderr: """
+      blur-sessions: line 4 is withheld: it isn't a line of UTF-8 CSV
+      blur-sessions: line 5 is withheld: it isn't a line of UTF-8 CSV
+      blur-sessions: line 6 is withheld: {placeholder_reason}
+      blur-sessions: read 5, released 2, withheld 3
+
+      """,
   }
 }

@@ -91,6 +91,12 @@ test "wrong ladders are refused, with their file's name" {
     == refusal("ladders.json: ages: there has to be a rung")
 }
 
+test "a place that widens in two ways is refused" {
+  ladders = town(branches: `[["Oak", "North", "City"], ["Elm", "North", "County"]]`)
+  expect run(input_header + pair, ladders: ladders)
+    == refusal(`ladders.json: branches: "North" has to widen the same way each time`)
+}
+
 test "lengths need a ladder" {
   expect run(timed_sessions, "-k 2 {each("--minutes", "--end")} used", town(lengths: none))
     == refusal("ladders.json: lengths: there has to be a ladder to blur them on")

@@ -132,3 +132,22 @@ test "a session outside the hours is still released, in a band that includes it"
     stderr: "blur-sessions: read 6, released 6, withheld 0\n",
   }
 }
+
+test "the minute before opening is closed, and a band after closing is published whole" {
+  input = """
+    card,age,start,branch
+    101,30,2027-01-04T08:59,Oak
+    102,41,2027-01-04T14:00,Oak
+    103,30,2027-01-05T09:00,Oak
+    104,41,2027-01-05T21:00,Oak
+    105,30,2027-01-06T22:10,Elm
+    106,41,2027-01-06T22:20,Elm
+    """
+  expect run(input, "-k 2 --hours 09:00-21:00") == CommandResult {
+    stdout: output_header
+      + "18,64,2027-01-04T00:00,2027-01-04T21:00,Oak\n".repeat(2)
+      + "18,64,2027-01-05T09:00,2027-01-06T00:00,Oak\n".repeat(2)
+      + "18,64,2027-01-06T22:00,2027-01-06T23:00,Elm\n".repeat(2),
+    stderr: "blur-sessions: read 6, released 6, withheld 0\n",
+  }
+}
